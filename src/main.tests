@@ -1,0 +1,92 @@
+// These tests run the real main on a simulated network, disk and clock.
+import tasks
+import server/scenarios { checkpoint, power_loss, send_sigterm, set_disk_fault, start, write_bytes }
+
+with scenarios
+
+fn with_server(scenario: fn()) {
+  scenarios.run(main, settings: ["--listen", "127.0.0.1:8090"], scenario)
+}
+
+// Sends a line on the named connection, which stays open. Returns what arrives, apart from the
+// greeting and the final empty line.
+fn send(connection: Str, line: Str) -> Text {
+  received = write_bytes(connection, "{line}\n", 5s).bytes().utf8_lossy()
+  if received.starts_with("The Overflowing Terraces.") {
+    reply = received.cut_text("\n\n").1 else ""
+    return if reply == "" { send(connection, "") } else { reply.trim_end() }
+  }
+
+  received.trim_end()
+}
+
+fn key_in(welcome: Str) -> Text {
+  welcome.cut_text("resume ").1 else panic("no key in {welcome}")
+}
+
+// Joins on a connection that's named after the player, and returns the key.
+fn join(name: Str) -> Text { key_in(send(name, "join {name}")) }
+
+test "a player joins, and comes back with the key after a power failure" {
+  with_server(() => {
+    _ = join("ann")
+    key = join("bo")
+    expect send("bo", "join again") == "Sorry, you already tend a spring."
+
+    power_loss()
+    start([])
+    expect send("later", "join Ann").starts_with("Sorry, someone already has that name.")
+    expect send("later", "resume {key}").starts_with("Welcome, bo. You tend the jade spring (J)")
+  })
+}
+
+test "when seven people join at once, six get a spring each" {
+  with_server(() => {
+    replies = simulate(only: [], () => tasks.map_index(7, i => send("client-{i}", "join p{i}")))
+    for color in ["rust", "jade", "gold", "blue", "plum", "teal"] {
+      expect replies.count(reply => reply.contains("the {color} spring")) == 1
+    }
+
+    expect replies.count(reply => reply.starts_with("Sorry, every spring is taken")) == 1
+  })
+}
+
+test "a wrong key, a stranger's first line or a long line closes the connection" {
+  with_server(() => {
+    first_line = each("resume 00", "EHLO there", "x".repeat(300))
+    _ = write_bytes("stranger", "", 1s)
+    reply = write_bytes("stranger", "{first_line}\njoin ann\n", 1s)
+    expect reply.bytes().ends_with("Goodbye.\n\n") and reply.is_closed()
+    expect send("ann", "join ann").starts_with("Welcome, ann.")
+  })
+}
+
+test "a later slip is forgiven" {
+  with_server(() => {
+    expect send("ann", "HELP\r").contains("join NAME")
+    expect send("ann", "jion ann") == "Sorry, that isn't a command. Try `help`."
+    expect send("ann", "join") == "Sorry, that command takes other words. Try `help`."
+    expect send("ann", "join a\u{1b}[2J") == "Sorry, a name is 1 to 16 letters or digits."
+    expect send("ann", "quit") == "Goodbye."
+  })
+}
+
+test "a join that can't be saved isn't confirmed, and can be tried again" {
+  with_server(() => {
+    _ = join("ann")
+    set_disk_fault(:full)
+    expect send("bo", "join bo") == "Sorry, the server can't save that now. Try again later."
+    set_disk_fault(:ok)
+    expect send("bo", "join bo").starts_with("Welcome, bo. You tend the jade spring")
+  })
+}
+
+test "a shutdown doesn't wait for an idle client" {
+  with_server(() => {
+    _ = join("ann")
+    since = checkpoint()
+    send_sigterm()
+    expect since.exit_codes() == [0]
+    expect checkpoint().at - since.at < 1000
+  })
+}

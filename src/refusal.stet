@@ -1,0 +1,11 @@
+// Why a command was refused, and what the player is told.
+
+pub table Refusal | message: Str {
+  unknown_command | "that isn't a command. Try `help`."
+  wrong_arguments | "that command takes other words. Try `help`."
+  bad_name        | "a name is 1 to 16 letters or digits."
+  name_taken      | "someone already has that name. If it's you, use `resume KEY`."
+  no_free_spring  | "every spring is taken until next season. You can still watch."
+  already_playing | "you already tend a spring."
+  wrong_key       | "that key doesn't open a spring this season."
+}

@@ -1,0 +1,111 @@
+// Handles one connection. A change is confirmed only once it's on disk, and a client sees only
+// what's on disk.
+import codec
+import error
+import net
+import server/listener
+import server/rules
+import ./players { KeyHash, Name, Player }
+import ./protocol { Command }
+import ./refusal { Refusal }
+import ./state { database }
+
+const max_line_size = 256
+
+pub const options: listener.Options = listener.Options {
+  idle_timeout: 30m,
+  request_read_timeout: 1m,
+  shutdown_timeout: 4s,
+  files_per_connection: 0,
+}
+
+const greeting = "The Overflowing Terraces. Type `help`, or `join NAME` to tend a spring."
+
+type Session { key: KeyHash? = none, has_sent_command: Bool = false, is_over: Bool = false }
+
+pub fn handle_connection(edit connection: listener.Connection) {
+  var session = Session {}
+  send(edit connection, greeting)
+  while not session.is_over {
+    connection.mark_idle()  // A shutdown doesn't wait for a connection that is between requests.
+    line = connection.read_line(max_line_size)
+    if session.respond(line) is some(reply) { send(edit connection, reply) }
+  }
+}
+
+// Every message ends with an empty line, so that a client can tell where it stops.
+fn send(edit connection: listener.Connection, message: Str) { connection.send("{message}\n\n") }
+
+// Returns none for a blank line, which gets no reply.
+fn Session.respond(edit self, line: [u8]) -> Text? {
+  {
+    command = try protocol.parse(line)
+    @has_sent_command = true
+    @run(command)
+  } catch e {
+    match e {
+      Refusal(reason) => {
+        // People mistype, but a client that doesn't even begin with a command may be speaking some
+        // other protocol, and its later lines mustn't run.
+        is_stranger = reason is :unknown_command and not @has_sent_command
+        @is_over = is_stranger or reason is :wrong_key
+        "Sorry, {reason.message}{if @is_over { " Goodbye." } else { "" }}"
+      }
+      error.Error(failure) => {
+        Log.line("can't save a change: {failure}")
+        if failure.had_no_effect() {
+          "Sorry, the server can't save that now. Try again later."
+        } else {
+          "Sorry, the server can't tell whether that was saved. Check before you repeat it."
+        }
+      }
+    }
+  }
+}
+
+fn Session.run(edit self, command: Command) -> Text {
+  match command {
+    :help => protocol.help
+    :join(name) => @join(name)
+    :resume(key) => @resume(players.hash_key(key))
+    :quit => {
+      @is_over = true
+      "Goodbye."
+    }
+  }
+}
+
+// The key is looked up for each command, since a connection can outlive it.
+fn Session.player(self) -> Player? { database.state().season.player_with(try @key) }
+
+fn Session.join(edit self, name: Name) -> Text {
+  if @player() is not none { fail Refusal.already_playing }
+  key = codec.hex(Random.bytes(16))
+  hash = players.hash_key(key)
+  player = database.change(rules.no_caller(), (state, _) => state.season.join(name, hash))
+  @key = hash
+  "{welcome(player)}\nKeep this line, which is the only way back to it: resume {key}"
+}
+
+fn Session.resume(edit self, key: KeyHash) -> Text {
+  player = database.state().season.player_with(key) else fail Refusal.wrong_key
+  @key = key
+  welcome(player)
+}
+
+fn welcome(player: Player) -> Text {
+  "Welcome, {player.name}. You tend the {player.color.name} spring ({player.color.letter})."
+}
+
+// The listener calls this whenever a connection ends, unless handle_connection returned normally.
+pub fn send_goodbye(socket: net.Conn, reason: listener.EndReason) {
+  why = match reason {
+    :full => "the server is full"
+    :draining => "the server is stopping"
+    :idle => "you've been silent too long"
+    :too_long => "that line is too long"
+    :stopped(_) | :closed | :aborted => return
+  }
+
+  _ = Net.write(socket, "Sorry, {why}. Goodbye.\n\n")
+}
