@@ -1,0 +1,199 @@
+// Where the water goes. Heights are in millimetres and water is in litres, so a litre covers one
+// cell to a depth of one millimetre.
+//
+// Each day all the water is lifted and poured back where it was, onto that day's ground, along with
+// what the springs give. So there's no special case for pools that join, split or are breached.
+import server/store
+import ./grid { Cell, Direction, Spot, cell_count, neighbor }
+
+// What a day takes from each cell that holds water.
+pub const evaporation = 1
+
+pub type Litres = Int where it >= 0
+pub type Heights = [Int; cell_count]
+
+pub data Source { spot: Spot, litres: Litres }
+
+// Water that ran from one cell into the next.
+pub data Run { from: Cell, direction: Direction, to: Cell, litres: Litres }
+
+pub type Water {
+  pub readonly ground: Heights,
+  pub readonly depth: [Litres; cell_count] = [0; cell_count],
+  // Water that's too little to raise all of its pool by a millimetre. It's kept for the next day.
+  pub readonly swell: [Litres; cell_count] = [0; cell_count],
+  pub readonly runs: List<Run> = [],  // Only the latest day's.
+  pub readonly supplied: Litres = 0,
+  pub readonly evaporated: Litres = 0,
+  pub readonly drained: Litres = 0,
+}
+
+pub Water is store.Row
+
+pub fn Water.new(ground: Heights) -> Water { Water { ground } }
+
+// The height of a cell's water, or of its ground if no water stands there.
+pub fn Water.level(self, cell: Cell) -> Int { @ground[cell] + @depth[cell] }
+
+pub fn Water.held_at(self, cell: Cell) -> Litres { @depth[cell] + @swell[cell] }
+
+pub fn Water.stored(self) -> Litres { @depth.sum() + @swell.sum() }
+
+// Returns the water a day later, when the ground has become `ground`.
+pub fn Water.next_day(self, ground: Heights, sources: [Source]) -> Water {
+  var flow = Flow { ground }, supplied = @supplied, evaporated = @evaporated
+  for cell in 0..cell_count {
+    lost = min(@held_at(cell), evaporation)
+    evaporated += lost
+    flow.pour(cell, @held_at(cell) - lost)
+  }
+
+  for source in sources {
+    supplied += source.litres
+    flow.pour(source.spot, source.litres)
+  }
+
+  flow.settle()
+  Water {
+    ground,
+    depth: flow.depth,
+    swell: flow.loose,
+    runs: flow.runs,
+    supplied,
+    evaporated,
+    drained: @drained + flow.drained,
+  }
+}
+
+// Returns the cells that are connected to `start` at its level. For a pool, that's the water and
+// any rim that it has just reached.
+pub fn Water.flat_around(self, start: Cell) -> List<Cell> { find_flat(@ground, @depth, start) }
+
+fn find_flat(ground: Heights, depth: [Litres; cell_count], start: Cell) -> List<Cell> {
+  level = ground[start] + depth[start]
+  var flat: List<Cell> = [start], is_found = [false; cell_count], searched = 0
+  is_found[start] = true
+  while searched < flat.size {
+    cell = flat[searched]
+    for direction in Direction.all {
+      next = neighbor(cell, direction) else continue
+      if not is_found[next] and ground[next] + depth[next] == level {
+        is_found[next] = true
+        flat.push(next)
+      }
+    }
+
+    searched += 1
+  }
+
+  flat
+}
+
+// ## A day's flow
+
+// A cell with loose water, and its level when that arrived.
+data Waiting { cell: Cell, level: Int }
+
+fn is_higher(a: Waiting, b: Waiting) -> Bool { (a.level, b.cell) > (b.level, a.cell) }
+
+data Step { from: Cell, direction: Direction, to: Cell }
+
+type Flow {
+  ground: Heights,
+  depth: [Litres; cell_count] = [0; cell_count],
+  loose: [Litres; cell_count] = [0; cell_count],  // Water that has yet to find its place.
+  waiting: Heap<Waiting> = Heap(),
+  runs: List<Run> = [],
+  drained: Litres = 0,
+}
+
+fn Flow.level(self, cell: Cell) -> Int { @ground[cell] + @depth[cell] }
+
+fn Flow.pour(edit self, cell: Cell, litres: Litres) {
+  if grid.is_river(cell) {
+    @drained += litres
+  } else if litres > 0 {
+    @loose[cell] += litres
+    @waiting.push(Waiting { cell, level: @level(cell) }, is_higher)
+  }
+}
+
+// The highest water goes first, so that streams have merged before they're followed further.
+fn Flow.settle(edit self) {
+  while @waiting.pop(is_higher) is some(next) {
+    if @loose[next.cell] > 0 { @move_on(next.cell) }
+  }
+}
+
+// Loose water runs downhill if it can. Otherwise it spreads over its flat, and leaves by that
+// flat's outlets or, if there are none, raises it.
+fn Flow.move_on(edit self, cell: Cell) {
+  litres = replace(edit @loose[cell], 0)
+  downhill = @steps_down(cell)
+  if not downhill.is_empty() { return @share_out(downhill, litres) }
+
+  flat = find_flat(@ground, @depth, cell)
+  outlets = flat.flat_map(member => @steps_down(member))
+  if not outlets.is_empty() { return @share_out(outlets, litres) }
+
+  @fill(flat, litres)
+}
+
+// Returns the steps to a cell's lowest neighbors, if they're below it.
+fn Flow.steps_down(self, from: Cell) -> List<Step> {
+  var steps = List<Step>(), lowest = @level(from) - 1
+  for direction in Direction.all {
+    to = neighbor(from, direction) else continue
+    if @level(to) < lowest {
+      steps.clear()
+      lowest = @level(to)
+    }
+
+    if @level(to) == lowest { steps.push(Step { from, direction, to }) }
+  }
+
+  steps
+}
+
+// Divides water between steps, as evenly as whole litres allow.
+fn Flow.share_out(edit self, steps: [Step], litres: Litres) {
+  require steps.size > 0
+
+  var left = litres
+  for at, step in steps {
+    share = left.ceil_div(steps.size - at)
+    left -= share
+    if share > 0 {
+      @runs.push(Run { from: step.from, direction: step.direction, to: step.to, litres: share })
+      @pour(step.to, share)
+    }
+  }
+}
+
+// Raises a flat that has no outlet, with `added` and the loose water that's on it. It stops at the
+// lowest rim, and what's left then waits its turn again.
+fn Flow.fill(edit self, flat: [Cell], added: Litres) {
+  require flat.size > 0
+
+  var litres = added
+  for cell in flat { litres += replace(edit @loose[cell], 0) }
+
+  rise = @room_to_rise(flat, litres / flat.size)
+  for cell in flat { @depth[cell] += rise }
+
+  left = litres - rise * flat.size
+  if rise > 0 { @pour(flat[0], left) } else { @loose[flat[0]] += left }
+}
+
+// Returns how far a flat can rise, up to `most`, before it reaches its lowest rim.
+fn Flow.room_to_rise(self, flat: [Cell], most: Litres) -> Litres {
+  var room = most
+  for cell in flat {
+    for direction in Direction.all {
+      next = neighbor(cell, direction) else continue
+      if @level(next) > @level(cell) { room = min(room, @level(next) - @level(cell)) }
+    }
+  }
+
+  room
+}

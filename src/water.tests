@@ -1,0 +1,141 @@
+import random
+import ./grid { hill_rows, spot_count, width }
+
+// A hillside that's one channel down column A, between high banks. The channel has these heights
+// from the top, and then falls to the river.
+fn channel(heights: [Int]) -> Heights {
+  var ground = [9999; cell_count]
+  for row in 0..hill_rows {
+    ground[row * width] = heights.get(row) else (hill_rows - row)
+  }
+
+  for cell in spot_count..cell_count { ground[cell] = 0 }
+  ground
+}
+
+fn Water.fed(self, row: Int, litres: Litres) -> Water {
+  @next_day(@ground, [Source { spot: row * width, litres }])
+}
+
+fn Water.depths(self, rows: Int) -> List<Int> { List.filled_by(rows, row => @depth[row * width]) }
+
+test "a hollow fills to its rim before anything spills" {
+  dry = Water(channel([100, 104, 110]))
+  expect dry.fed(0, 3).depths(3) == [3, 0, 0]
+  expect dry.fed(0, 16).depths(3) == [10, 6, 0] and dry.fed(0, 16).drained == 0
+  expect dry.fed(0, 17).depths(3) == [10, 6, 0] and dry.fed(0, 17).drained == 1
+}
+
+test "a pool spills at its lowest rim, even if that's uphill of the other" {
+  water = Water(channel([50, 108, 100, 110])).fed(2, 20)
+  expect water.depths(4) == [12, 0, 8, 0] and water.drained == 0
+}
+
+test "rims of the same height share the spill" {
+  water = Water(channel([50, 110, 100, 110])).fed(2, 30)
+  expect water.depths(4) == [10, 0, 10, 0] and water.drained == 10
+}
+
+test "two pools join at one level, and part again as they dry" {
+  var water = Water(channel([100, 105, 102, 150])).fed(0, 5 + 3 + 3 * 2)
+  expect water.depths(3) == [7, 2, 5]
+  for _ in 0..3 { water = water.next_day(water.ground, []) }
+  expect water.depths(3) == [4, 0, 2] and water.evaporated == 8
+}
+
+test "water that can't raise the whole pool is kept" {
+  water = Water(channel([100, 100, 100, 150])).fed(1, 8)
+  expect water.depths(3) == [2, 2, 2] and water.stored() == 8
+}
+
+test "a notch drains a pool, apart from what an inner ridge holds back" {
+  full = Water(channel([100, 110, 100, 120])).fed(0, 50)
+  expect full.depths(4) == [20, 10, 20, 0]
+  expect full.next_day(channel([100, 110, 100, 105]), []).depths(4) == [10, 0, 5, 0]
+}
+
+test "raising the edge of a pool pushes its water inward, and not over the rim" {
+  pool = Water(channel([100, 110, 120])).fed(0, 20)
+  expect pool.depths(3) == [15, 5, 0]
+  after = pool.next_day(channel([100, 140, 120]), [])
+  expect after.depths(3) == [18, 0, 0] and after.drained == 0
+}
+
+// ## Rough ground
+
+fn rough_ground(edit rng: random.Rng, roughness: Int, slope: Int) -> Heights {
+  var ground = [0; cell_count]
+  for spot in 0..spot_count {
+    ground[spot] = 1 + (hill_rows - spot / width) * slope + rng.below(roughness)
+  }
+
+  ground
+}
+
+// A slow model of how high water can stand on each cell: the least height that it must cross on
+// any way to the river.
+fn brim_levels(ground: Heights) -> Heights {
+  var brim = [Int.max_value(); cell_count], has_changed = true
+  for cell in spot_count..cell_count { brim[cell] = 0 }
+  while has_changed {
+    has_changed = false
+    for spot in reverse 0..spot_count {
+      for next in Direction.all.filter_map(direction => neighbor(spot, direction)) {
+        if max(ground[spot], brim[next]) < brim[spot] {
+          brim[spot] = max(ground[spot], brim[next])
+          has_changed = true
+        }
+      }
+    }
+  }
+
+  brim
+}
+
+type Roughness = Int where 1 <= it <= 40
+type Slope = Int where 0 <= it <= 10
+
+test "a downpour fills every hollow exactly to its lowest outlet" (
+  seed: u32,
+  roughness: Roughness,
+  slope: Slope,
+) {
+  var rng = random.new(seed)
+  ground = rough_ground(edit rng, roughness, slope)
+  rain = List.filled_by(spot_count, spot => Source { spot, litres: 300 })
+  water = Water(ground).next_day(ground, rain)
+  brim = brim_levels(ground)
+  for cell in 0..cell_count { expect water.level(cell) == brim[cell] }
+  expect water.swell.sum() == 0
+}
+
+test "on shifting ground, all water is counted and comes to rest" (
+  seed: u32,
+  roughness: Roughness,
+  slope: Slope,
+) {
+  var rng = random.new(seed)
+  var water = Water(rough_ground(edit rng, roughness, slope)), supplied = 0
+  for _ in 0..4 {
+    var ground = copy water.ground
+    for _ in 0..100 { ground[rng.below(spot_count)] += rng.below(20) }
+    sources = List.filled_by(6, _ => Source { spot: rng.below(spot_count), litres: rng.below(400) })
+    supplied += sources.sum(source => source.litres)
+    water = water.next_day(ground, sources)
+
+    expect water.stored() + water.evaporated + water.drained == supplied
+    for run in water.runs { expect water.level(run.from) >= water.level(run.to) }
+    for cell in 0..cell_count {
+      if water.held_at(cell) == 0 { continue }
+      for next in Direction.all.filter_map(direction => neighbor(cell, direction)) {
+        expect water.level(next) >= water.level(cell)
+      }
+
+      // The swell is in a hollow with no outlet, and is too little to raise it.
+      if water.swell[cell] == 0 { continue }
+      flat = water.flat_around(cell)
+      expect flat.sum(member => water.swell[member]) < flat.size
+      expect not water.runs.any(run => flat.has(run.from) and not flat.has(run.to))
+    }
+  }
+}
