@@ -10,3 +10,10 @@ pub table Color | letter: Str {
   plum          | "P"
   teal          | "T"
 }
+
+pub const color_count = 6
+
+// An amount of each color's minerals, in the order of the colors.
+pub type Minerals = [Size; color_count]
+
+pub const no_minerals: Minerals = [0; color_count]

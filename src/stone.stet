@@ -1,0 +1,104 @@
+// The rock under one spot, layer by layer, and who owns it. Heights are in millimetres.
+import server/store
+import ./colors { Color, Minerals, no_minerals }
+
+pub const twig_height = 30
+pub const notch_depth = 30
+
+// Minerals settle in micrometres, and set as stone a millimetre at a time.
+pub const crust_per_layer = 1000
+
+// Each has the color of the player who supplied it.
+pub type Material = stone(Color) | twig(Color)
+
+// A layer stays in its core after it's chipped away, with nothing `left`.
+pub data Layer { material: Material, first_day: Size, last_day: Size, laid: Size, left: Size }
+
+// The color of a layer's stone, unless it's a twig or is gone.
+fn Layer.stain(self) -> Color? {
+  if @material is :stone(color) and @left > 0 { color } else { none }
+}
+
+pub type Core {
+  pub readonly bedrock: Int,
+  pub readonly layers: List<Layer> = [],       // From the oldest to the newest.
+  pub readonly crust: Minerals = no_minerals,  // What has settled but hasn't set.
+}
+
+pub Core is store.Row
+
+pub fn Core.new(bedrock: Int) -> Core { Core { bedrock } }
+
+pub fn Core.height(self) -> Int { @bedrock + @layers.sum(layer => layer.left) }
+
+// A spot belongs to whoever supplied its top layer of stone. Twigs don't count.
+pub fn Core.owner(self) -> Color? {
+  for layer in reverse @layers {
+    if layer.stain() is some(color) { return color }
+  }
+
+  none
+}
+
+// Whether there's a twig on top that no stone has covered yet.
+pub fn Core.has_bare_twig(self) -> Bool {
+  @layers.last_where(layer => layer.left > 0)?.material is some(:twig(_))
+}
+
+// Returns the color with the most minerals. A tie goes to `holder`, or else to the earlier color.
+pub fn main_supplier(minerals: Minerals, holder: Color?) -> Color {
+  var best = holder else Color.rust
+  for color in Color.all {
+    if minerals[Int(color)] > minerals[Int(best)] { best = color }
+  }
+
+  best
+}
+
+// Adds a day's minerals to the crust, and sets a millimetre of it if there's enough.
+pub fn Core.deposit(edit self, minerals: Minerals, day: Size) {
+  for at, amount in minerals { @crust[at] += amount }
+  total = @crust.sum()
+  if total < crust_per_layer { return }
+
+  @add_stone(main_supplier(@crust, @owner()), day)
+  for edit amount in @crust { amount = amount * (total - crust_per_layer) / total }
+}
+
+fn Core.add_stone(edit self, color: Color, day: Size) {
+  if edit @layers.last() is some(top) and top.material == :stone(color) and top.left == top.laid {
+    top.laid += 1
+    top.left += 1
+    top.last_day = day
+  } else {
+    @layers.push(Layer { material: :stone(color), first_day: day, last_day: day, laid: 1, left: 1 })
+  }
+}
+
+// The twig buries the loose crust, so the stone that covers it starts afresh.
+pub fn Core.lay_twig(edit self, by: Color, day: Size) {
+  @crust = no_minerals
+  @layers.push(Layer {
+    material: :twig(by),
+    first_day: day,
+    last_day: day,
+    laid: twig_height,
+    left: twig_height,
+  })
+}
+
+// A notch has to stay above the river, which is at height 0.
+pub fn Core.can_be_chipped(self) -> Bool { @height() > notch_depth }
+
+// Cuts a notch from the top, through stone and twigs alike, and then into the bedrock.
+pub fn Core.chip(edit self) {
+  @crust = no_minerals
+  var to_cut = notch_depth
+  for at in reverse 0..@layers.size {
+    cut = min(to_cut, @layers[at].left)
+    @layers[at].left -= cut
+    to_cut -= cut
+  }
+
+  @bedrock -= to_cut
+}
