@@ -31,6 +31,26 @@ pub fn neighbor(cell: Cell, direction: Direction) -> Cell? {
   }
 }
 
+// Returns `start` and every cell that can be reached from it through cells that belong.
+pub fn region(start: Cell, belongs: pure fn(Cell) -> Bool) -> List<Cell> {
+  var found: List<Cell> = [start], is_found = [false; cell_count], searched = 0
+  is_found[start] = true
+  while searched < found.size {
+    cell = found[searched]
+    for direction in Direction.all {
+      next = neighbor(cell, direction) else continue
+      if not is_found[next] and belongs(next) {
+        is_found[next] = true
+        found.push(next)
+      }
+    }
+
+    searched += 1
+  }
+
+  found
+}
+
 pub fn column_name(column: Int) -> Text { "{Char(u8(Int('A') + column))}" }
 
 // A spot's name is its column's letter and its row's number, from A1 to Y20.

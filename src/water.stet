@@ -22,7 +22,9 @@ pub type Water {
   pub readonly depth: [Litres; cell_count] = [0; cell_count],
   // Water that's too little to raise all of its pool by a millimetre. It's kept for the next day.
   pub readonly swell: [Litres; cell_count] = [0; cell_count],
-  pub readonly runs: List<Run> = [],  // Only the latest day's.
+  // Where water stood or ran on the latest day, and how it moved.
+  pub readonly is_wet: [Bool; cell_count] = [false; cell_count],
+  pub readonly runs: List<Run> = [],
   pub readonly supplied: Litres = 0,
   pub readonly evaporated: Litres = 0,
   pub readonly drained: Litres = 0,
@@ -58,6 +60,7 @@ pub fn Water.next_day(self, ground: Heights, sources: [Source]) -> Water {
     ground,
     depth: flow.depth,
     swell: flow.loose,
+    is_wet: flow.is_wet,
     runs: flow.runs,
     supplied,
     evaporated,
@@ -65,28 +68,36 @@ pub fn Water.next_day(self, ground: Heights, sources: [Source]) -> Water {
   }
 }
 
-// Returns the cells that are connected to `start` at its level. For a pool, that's the water and
-// any rim that it has just reached.
-pub fn Water.flat_around(self, start: Cell) -> List<Cell> { find_flat(@ground, @depth, start) }
-
-fn find_flat(ground: Heights, depth: [Litres; cell_count], start: Cell) -> List<Cell> {
-  level = ground[start] + depth[start]
-  var flat: List<Cell> = [start], is_found = [false; cell_count], searched = 0
-  is_found[start] = true
-  while searched < flat.size {
-    cell = flat[searched]
-    for direction in Direction.all {
-      next = neighbor(cell, direction) else continue
-      if not is_found[next] and ground[next] + depth[next] == level {
-        is_found[next] = true
-        flat.push(next)
-      }
-    }
-
-    searched += 1
+// Returns the bodies of water, from the highest to the lowest. A body is wet cells that touch at
+// one level, such as a pool with its spillways, or one step of a stream.
+pub fn Water.bodies(self) -> List<List<Cell>> {
+  var bodies = List<List<Cell>>(), is_placed = [false; cell_count]
+  for start in 0..cell_count {
+    if is_placed[start] or not @is_wet[start] { continue }
+    body = grid.region(start, cell => @is_wet[cell] and @level(cell) == @level(start))
+    for cell in body { is_placed[cell] = true }
+    bodies.push(body)
   }
 
-  flat
+  bodies.sort_by(body => -@level(body[0]))
+  bodies
+}
+
+// The water that runs over a cell, which way most of it goes, and how far it falls there.
+pub data Current { litres: Litres, direction: Direction, fall: Int }
+
+// Returns each cell's current. There's none where it's dry or where water stands.
+pub fn Water.currents(self) -> List<Current?> {
+  var outflows = [[0; 4]; cell_count]
+  for run in @runs { outflows[run.from][Int(run.direction)] += run.litres }
+
+  List.filled_by(cell_count, cell => {
+    outflow = outflows[cell]
+    if @depth[cell] > 0 or outflow.sum() == 0 { return none }
+    direction = Direction.all.max_by(way => outflow[Int(way)]) else panic("there are directions")
+    next = neighbor(cell, direction) else panic("water doesn't run into a wall")
+    Current { litres: outflow.sum(), direction, fall: @level(cell) - @level(next) }
+  })
 }
 
 // ## A day's flow
@@ -103,6 +114,7 @@ type Flow {
   depth: [Litres; cell_count] = [0; cell_count],
   loose: [Litres; cell_count] = [0; cell_count],  // Water that has yet to find its place.
   waiting: Heap<Waiting> = Heap(),
+  is_wet: [Bool; cell_count] = [false; cell_count],
   runs: List<Run> = [],
   drained: Litres = 0,
 }
@@ -114,6 +126,7 @@ fn Flow.pour(edit self, cell: Cell, litres: Litres) {
     @drained += litres
   } else if litres > 0 {
     @loose[cell] += litres
+    @is_wet[cell] = true
     @waiting.push(Waiting { cell, level: @level(cell) }, is_higher)
   }
 }
@@ -132,11 +145,19 @@ fn Flow.move_on(edit self, cell: Cell) {
   downhill = @steps_down(cell)
   if not downhill.is_empty() { return @share_out(downhill, litres) }
 
-  flat = find_flat(@ground, @depth, cell)
+  flat = @flat_around(cell)
+  for member in flat { @is_wet[member] = true }
+
   outlets = flat.flat_map(member => @steps_down(member))
   if not outlets.is_empty() { return @share_out(outlets, litres) }
 
   @fill(flat, litres)
+}
+
+// Returns the cells that are connected to `start` at its level. For a pool, that's the water and
+// any rim that it has just reached.
+fn Flow.flat_around(self, start: Cell) -> List<Cell> {
+  grid.region(start, cell => @level(cell) == @level(start))
 }
 
 // Returns the steps to a cell's lowest neighbors, if they're below it.

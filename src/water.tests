@@ -61,6 +61,14 @@ test "raising the edge of a pool pushes its water inward, and not over the rim" 
   expect after.depths(3) == [18, 0, 0] and after.drained == 0
 }
 
+test "a full pool and its spillway are one body, and the stream below has a current" {
+  water = Water(channel([100, 104, 110, 70])).fed(0, 50)
+  expect water.bodies()[0].sorted() == [0, width, 2 * width]
+  expect water.bodies()[1] == [3 * width]
+  expect water.currents()[0] is none
+  expect water.currents()[2 * width] == Current { litres: 34, direction: :south, fall: 40 }
+}
+
 // ## Rough ground
 
 fn rough_ground(edit rng: random.Rng, roughness: Int, slope: Int) -> Heights {
@@ -133,7 +141,7 @@ test "on shifting ground, all water is counted and comes to rest" (
 
       // The swell is in a hollow with no outlet, and is too little to raise it.
       if water.swell[cell] == 0 { continue }
-      flat = water.flat_around(cell)
+      flat = grid.region(cell, other => water.level(other) == water.level(cell))
       expect flat.sum(member => water.swell[member]) < flat.size
       expect not water.runs.any(run => flat.has(run.from) and not flat.has(run.to))
     }

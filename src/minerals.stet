@@ -1,0 +1,89 @@
+// Whose minerals are in the water, and how much stone they leave.
+import ./colors { Color, Minerals, color_count, no_minerals }
+import ./grid { Cell, Spot, cell_count }
+import ./water { Current, Litres, Water }
+
+// ## Tints
+
+// A cell's tint is the strength of each color in its water. It's full at the spring.
+pub type Tints = [Minerals; cell_count]
+
+pub const full_strength = 10_000
+
+// Water keeps this percentage of its strength for each step that it falls and each day that it
+// stands. So where two equal streams meet, the fresher one supplies more.
+const percent_kept = 99
+
+pub data Spring { spot: Spot, color: Color, litres: Litres }
+
+type Blend { litres: Litres = 0, load: Minerals = no_minerals }
+
+fn Blend.add(edit self, litres: Litres, tint: Minerals) {
+  @litres += litres
+  for at, strength in tint { @load[at] += litres * strength }
+}
+
+fn Blend.tint(self) -> Minerals {
+  var tint = no_minerals
+  for at in 0..color_count { tint[at] = @load[at] * percent_kept / (100 * @litres) }
+  tint
+}
+
+// Returns the tints of `after`, which is `before` a day later. Each body of water is a mix of what
+// it held, what its springs gave and what ran into it from the bodies above.
+pub fn mix(before: Water, old_tints: Tints, springs: [Spring], after: Water) -> Tints {
+  inflows =
+    after.runs.filter(run => after.level(run.from) > after.level(run.to)).group_by(run => run.to)
+  var tints = [no_minerals; cell_count]
+  for body in after.bodies() {
+    var blend = Blend {}
+    for cell in body {
+      blend.add(before.held_at(cell), old_tints[cell])
+      for spring in springs {
+        if spring.spot == cell { blend.add(spring.litres, fresh_tint(spring.color)) }
+      }
+
+      runs = inflows.get(cell) else continue
+      for run in runs { blend.add(run.litres, tints[run.from]) }
+    }
+
+    tint = blend.tint()
+    for cell in body { tints[cell] = tint }
+  }
+
+  tints
+}
+
+fn fresh_tint(color: Color) -> Minerals {
+  var tint = no_minerals
+  tint[Int(color)] = full_strength
+  tint
+}
+
+// ## Stone
+
+// The film of moving water on level ground, in micrometres. No current is thicker.
+const calm_film = 4000
+
+// Returns how thick a wet cell's water is, in micrometres. A current is thinner the less it carries
+// and the further it falls.
+pub fn thickness(depth: Litres, current: Current?) -> Size {
+  if current is some(Current { litres, fall, .. }) and fall > 0 {
+    return min((litres * 600_000 / fall).isqrt(), calm_film)
+  }
+
+  depth * 1000 + calm_film
+}
+
+// Returns the micrometres of stone that a day of full-strength water leaves.
+pub fn growth(water_thickness: Size) -> Size { 50 + 950_000 / (1000 + water_thickness) }
+
+// Returns the micrometres of each color that a day of this water leaves.
+pub fn sediment(tint: Minerals, water_thickness: Size) -> Minerals {
+  var settled = no_minerals
+  for at, strength in tint {
+    settled[at] = growth(water_thickness) * strength / full_strength
+  }
+
+  settled
+}
