@@ -75,8 +75,11 @@ pub fn thickness(depth: Litres, current: Current?) -> Size {
   depth * 1000 + calm_film
 }
 
-// Returns the micrometres of stone that a day of full-strength water leaves.
-pub fn growth(water_thickness: Size) -> Size { 50 + 950_000 / (1000 + water_thickness) }
+// Returns the micrometres of stone that a day of full-strength water leaves. It falls off sharply,
+// so that a steep step outgrows the gentle one above it, and dams it.
+pub fn growth(water_thickness: Size) -> Size {
+  80 + 2_000_000_000 / (2_000_000 + water_thickness * water_thickness)
+}
 
 // Returns the micrometres of each color that a day of this water leaves.
 pub fn sediment(tint: Minerals, water_thickness: Size) -> Minerals {

@@ -2,17 +2,24 @@
 import server/store
 import ./colors { Color, Minerals, no_minerals }
 
-pub const twig_height = 30
-pub const notch_depth = 30
+pub const twig_height = 20
+pub const notch_depth = 20
 
-// Minerals settle in micrometres, and set as stone a millimetre at a time.
-pub const crust_per_layer = 1000
+// Minerals settle as a crust, in micrometres, which sets as stone once it's this thick. With
+// thinner steps, rims stay so level that water sheets over all of them, and there's little to
+// steer.
+pub const stone_step = 4
+pub const crust_per_step = 1000 * stone_step
 
 // Each has the color of the player who supplied it.
 pub type Material = stone(Color) | twig(Color)
 
 // A layer stays in its core after it's chipped away, with nothing `left`.
 pub data Layer { material: Material, first_day: Size, last_day: Size, laid: Size, left: Size }
+
+fn Layer.new(material: Material, day: Size, laid: Size) -> Layer {
+  Layer { material, first_day: day, last_day: day, laid, left: laid }
+}
 
 // The color of a layer's stone, unless it's a twig or is gone.
 fn Layer.stain(self) -> Color? {
@@ -55,36 +62,30 @@ pub fn main_supplier(minerals: Minerals, holder: Color?) -> Color {
   best
 }
 
-// Adds a day's minerals to the crust, and sets a millimetre of it if there's enough.
+// Adds a day's minerals to the crust, and sets it as stone if there's enough.
 pub fn Core.deposit(edit self, minerals: Minerals, day: Size) {
   for at, amount in minerals { @crust[at] += amount }
   total = @crust.sum()
-  if total < crust_per_layer { return }
+  if total < crust_per_step { return }
 
   @add_stone(main_supplier(@crust, @owner()), day)
-  for edit amount in @crust { amount = amount * (total - crust_per_layer) / total }
+  for edit amount in @crust { amount = amount * (total - crust_per_step) / total }
 }
 
 fn Core.add_stone(edit self, color: Color, day: Size) {
   if edit @layers.last() is some(top) and top.material == :stone(color) and top.left == top.laid {
-    top.laid += 1
-    top.left += 1
+    top.laid += stone_step
+    top.left += stone_step
     top.last_day = day
   } else {
-    @layers.push(Layer { material: :stone(color), first_day: day, last_day: day, laid: 1, left: 1 })
+    @layers.push(Layer(:stone(color), day, stone_step))
   }
 }
 
 // The twig buries the loose crust, so the stone that covers it starts afresh.
 pub fn Core.lay_twig(edit self, by: Color, day: Size) {
   @crust = no_minerals
-  @layers.push(Layer {
-    material: :twig(by),
-    first_day: day,
-    last_day: day,
-    laid: twig_height,
-    left: twig_height,
-  })
+  @layers.push(Layer(:twig(by), day, twig_height))
 }
 
 // A notch has to stay above the river, which is at height 0.

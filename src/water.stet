@@ -83,6 +83,14 @@ pub fn Water.bodies(self) -> List<List<Cell>> {
   bodies
 }
 
+// Returns the rim cells over which a pool spilled on the latest day.
+pub fn Water.spillways(self) -> Set<Cell> {
+  pools = @bodies().filter(body => body.any(cell => @depth[cell] > 0))
+  in_pools = Set.of(pools.flat_map(pool => pool))
+  spills = @runs.filter(run => in_pools.has(run.from) and @level(run.to) < @level(run.from))
+  Set.of(spills.map(run => run.from))
+}
+
 // The water that runs over a cell, which way most of it goes, and how far it falls there.
 pub data Current { litres: Litres, direction: Direction, fall: Int }
 

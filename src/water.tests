@@ -65,6 +65,8 @@ test "a full pool and its spillway are one body, and the stream below has a curr
   water = Water(channel([100, 104, 110, 70])).fed(0, 50)
   expect water.bodies()[0].sorted() == [0, width, 2 * width]
   expect water.bodies()[1] == [3 * width]
+  expect water.spillways().keys() == [2 * width]
+  expect Water(water.ground).fed(0, 15).spillways().is_empty()
   expect water.currents()[0] is none
   expect water.currents()[2 * width] == Current { litres: 34, direction: :south, fall: 40 }
 }

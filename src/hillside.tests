@@ -1,0 +1,40 @@
+import ./grid { width }
+
+fn after_days(seed: Int, days: Int, flowing: [Color]) -> Hillside {
+  var hill = Hillside(seed)
+  for day in 1..=days { hill.pass_day(day, flowing) }
+  hill
+}
+
+test "a lone spring stains its stream, and nothing has another color" {
+  hill = after_days(each(1..4), 30, [:jade])
+  expect hill.owner(Color.jade.spring) == :jade and hill.territory(:jade) >= 10
+  expect hill.cores.all(core => core.layers.all(layer => layer.material == :stone(:jade)))
+  expect hill.water.supplied == 3000
+}
+
+test "a stream dams its own route, and goes elsewhere" {
+  early = after_days(each(1..4), 2, [:rust])
+  var late = copy early
+  for day in 3..=200 { late.pass_day(day, [:rust]) }
+
+  spots = List.filled_by(spot_count, spot => spot)
+  expect spots.any(spot => early.water.is_wet[spot] and not late.water.is_wet[spot])
+  expect late.territory(:rust) > 2 * spots.count(spot => early.water.is_wet[spot])
+}
+
+test "in a year, the springs build pools where the bare rock held no water" {
+  seed = each(1..4)
+  bare = Hillside(seed).water
+  rain = List.filled_by(spot_count, spot => Source { spot, litres: 500 })
+  hollows = bare.next_day(bare.ground, rain)
+  terraces = after_days(seed, 360, Color.all).water
+  spots = List.filled_by(spot_count, spot => spot)
+  expect spots.count(spot => terraces.depth[spot] >= 10 and hollows.depth[spot] == 0) >= 30
+}
+
+test "new rock is above the river, and its top row is above its foot" (seed: Int) {
+  ground = Hillside(seed).water.ground
+  expect ground[..spot_count].all(height => height > 0)
+  for column in 0..width { expect ground[column] > ground[spot_count - width + column] }
+}

@@ -1,0 +1,41 @@
+// Draws the hillside as text. Each spot takes three columns: its owner, its water and a mark.
+import ./colors { Color }
+import ./grid { Spot, hill_rows, width }
+import ./hillside { Hillside }
+import ./water { Current }
+
+pub const legend = """
+  Stone: a color's letter, or . for bare rock.  Marks: * spring, ! spillway, # twig
+  Water: 1-9 pool depth in cm (+ is deeper), v < > ^ running, ~ awash
+  """
+
+pub fn draw(hill: Hillside) -> Text {
+  currents = hill.water.currents()
+  spillways = hill.water.spillways()
+  var map = "  "
+  for column in 0..width { map.add(" {grid.column_name(column)} ") }
+  for row in 0..hill_rows {
+    map.add("\n{"{row + 1}".pad_start(2)} ")
+    for spot in row * width..(row + 1) * width {
+      map.add(hill.owner(spot)?.letter else ".")
+      map.add(water_sign(hill, spot, currents[spot]))
+      map.add(mark(hill, spot, spillways.has(spot)))
+    }
+  }
+
+  map.lines().map(line => line.trim_end()).join("\n")
+}
+
+fn water_sign(hill: Hillside, spot: Spot, current: Current?) -> Text {
+  centimetres = hill.water.depth[spot].ceil_div(10)
+  if centimetres > 9 { return "+" }
+  if centimetres > 0 { return "{centimetres}" }
+  if current is some(running) { return running.direction.arrow }
+  if hill.water.is_wet[spot] { "~" } else { " " }
+}
+
+fn mark(hill: Hillside, spot: Spot, is_spillway: Bool) -> Str {
+  if Color.all.any(color => color.spring == spot) { return "*" }
+  if is_spillway { return "!" }
+  if hill.cores[spot].has_bare_twig() { "#" } else { " " }
+}
