@@ -1,4 +1,4 @@
-// terraces --listen HOST:PORT [--data DIR]
+// terraces --listen HOST:PORT [--data DIR] [--day DURATION]
 //
 // The Overflowing Terraces, a territory game that's played a line at a time over TCP.
 import cli
@@ -7,12 +7,16 @@ import system
 import tasks
 import server/listener
 import server/saved_state
+import ./days
 import ./state { database }
 import ./talk
 
+type DayLength = Duration where it >= 1ms
+
 data Options is cli.Cli {
-  listen: net.Address,  // where players connect
-  data: cli.File?,      // the folder that holds the game (data by default)
+  listen: net.Address,   // where players connect
+  data: cli.File?,       // the folder that holds the game (data by default)
+  day: DayLength = 20s,  // how long a day on the hillside takes
 }
 
 fn serve(options: Options) {
@@ -23,6 +27,7 @@ fn serve(options: Options) {
     port => Console.line("listening on {options.listen.line_with_port(port)}"),
     connection => talk.handle_connection(edit connection),
     talk.send_goodbye,
+    background: () => days.keep_passing(options.day),
   )
   if not has_listened { tasks.quit(1) }
 }

@@ -1,11 +1,13 @@
 // These tests run the real main on a simulated network, disk and clock.
 import tasks
-import server/scenarios { checkpoint, power_loss, send_sigterm, set_disk_fault, start, write_bytes }
+import server/scenarios {
+  checkpoint, power_loss, send_sigterm, set_disk_fault, start, wait, write_bytes,
+}
 
 with scenarios
 
 fn with_server(scenario: fn()) {
-  scenarios.run(main, settings: ["--listen", "127.0.0.1:8090"], scenario)
+  scenarios.run(main, settings: ["--listen", "127.0.0.1:8090", "--day", "1m"], scenario)
 }
 
 // Sends a line on the named connection, which stays open. Returns what arrives, apart from the
@@ -88,5 +90,36 @@ test "a shutdown doesn't wait for an idle client" {
     send_sigterm()
     expect since.exit_codes() == [0]
     expect checkpoint().at - since.at < 1000
+  })
+}
+
+test "days pass once somebody joins, and go on from where a crash left them" {
+  with_server(() => {
+    wait(3m)
+    expect send("guest", "score") == "Season 1 begins when somebody joins."
+    _ = join("ann")
+    wait(12m)
+    map = send("guest", "map")
+    expect map.starts_with("Season 1, day 12.") and map.contains("Rv")
+    expect send("guest", "water").contains("1,200 litres")
+
+    power_loss()
+    wait(5m)
+    start([])
+    expect send("later", "map") == map
+    wait(1m)
+    expect send("later", "score").starts_with("Season 1, day 13.")
+  })
+}
+
+test "a day that can't be saved doesn't happen, and the next one does" {
+  with_server(() => {
+    _ = join("ann")
+    set_disk_fault(:full)
+    wait(2m)
+    expect send("ann", "score").starts_with("Season 1, day 0.")
+    set_disk_fault(:ok)
+    wait(1m)
+    expect send("ann", "score").starts_with("Season 1, day 1.")
   })
 }

@@ -3,7 +3,7 @@ import server/saved_state
 import server/store
 import ./season { Season }
 
-pub type State { pub season: Season = Season() }
+pub type State { pub season: Season = Season(1) }
 
 pub State is store.Tables
 

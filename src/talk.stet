@@ -8,6 +8,7 @@ import server/rules
 import ./players { KeyHash, Name, Player }
 import ./protocol { Command }
 import ./refusal { Refusal }
+import ./reports
 import ./state { database }
 
 const max_line_size = 256
@@ -68,6 +69,7 @@ fn Session.run(edit self, command: Command) -> Text {
     :help => protocol.help
     :join(name) => @join(name)
     :resume(key) => @resume(players.hash_key(key))
+    :query(query) => reports.answer(database.state().season, query)
     :quit => {
       @is_over = true
       "Goodbye."

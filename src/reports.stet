@@ -1,0 +1,33 @@
+// Words the answers to queries.
+import ./maps
+import ./protocol { Query }
+import ./season { Season, Standing }
+import ./water { Water }
+
+pub fn answer(game: Season, query: Query) -> Text {
+  match query {
+    :map => [heading(game), maps.draw(game.hillside), maps.legend].join("\n")
+    :score => ([heading(game)] + game.standings().map(standing_line)).join("\n")
+    :water => water_account(game.hillside.water)
+  }
+}
+
+fn heading(game: Season) -> Text {
+  if not game.has_begun() { return "Season {game.number} begins when somebody joins." }
+  "Season {game.number}, day {game.day}."
+}
+
+fn standing_line(standing: Standing) -> Text {
+  color = standing.color
+  spots = standing.territory.with_noun("spot", "spots")
+  "  {color.letter} {color.name} {standing.name.pad_end(16)} {spots}"
+}
+
+fn water_account(water: Water) -> Text {
+  """
+    The springs have given {water.supplied.with_commas()} litres.
+      stored        {water.stored().with_commas().pad_start(7)}
+      evaporated    {water.evaporated.with_commas().pad_start(7)}
+      drained away  {water.drained.with_commas().pad_start(7)}
+    """
+}
