@@ -3,16 +3,24 @@ import server/store
 import ./colors { Color, no_minerals }
 import ./grid { Spot, cell_count, spot_count }
 import ./minerals { Spring, Tints }
+import ./refusal { Refusal }
 import ./stone { Core }
 import ./terrain
 import ./water { Heights, Source, Water }
 
 pub const litres_per_spring = 100
 
+pub type Tool = twig | chip
+
+// A move. It's carried out at dawn, just before the water flows, so the water always suits the
+// ground.
+pub data Work { by: Color, tool: Tool, spot: Spot }
+
 pub type Hillside {
   pub readonly cores: List<Core>,  // One for each spot.
   pub readonly water: Water,
   pub readonly tints: Tints = [no_minerals; cell_count],
+  pub readonly planned: List<Work> = [],
 }
 
 pub Hillside is store.Row
@@ -35,9 +43,28 @@ pub fn Hillside.territory(self, color: Color) -> Size {
   @cores.count(core => core.owner() == color)
 }
 
-// Yesterday's water leaves its stone, and then today's finds its way over the new ground.
+pub fn Hillside.work_at(self, spot: Spot) -> Work? {
+  @planned.first_where(work => work.spot == spot)
+}
+
+pub fn Hillside.plan(edit self, work: Work) fails Refusal {
+  if @work_at(work.spot) is not none { fail Refusal.spot_busy }
+  if work.tool is :chip and not @cores[work.spot].can_be_chipped() { fail Refusal.too_low }
+  @planned.push(work)
+}
+
+// Yesterday's water leaves its stone, the planned work is done, and then today's water finds its
+// way over the new ground.
 pub fn Hillside.pass_day(edit self, day: Size, flowing: [Color]) {
   leave_stone(edit @cores, @water, @tints, day)
+  for work in @planned {
+    match work.tool {
+      :twig => @cores[work.spot].lay_twig(work.by, day)
+      :chip => @cores[work.spot].chip()
+    }
+  }
+
+  @planned.clear()
 
   springs = flowing.map(color => Spring { spot: color.spring, color, litres: litres_per_spring })
   sources = springs.map(spring => Source { spot: spring.spot, litres: spring.litres })

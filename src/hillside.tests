@@ -38,3 +38,36 @@ test "new rock is above the river, and its top row is above its foot" (seed: Int
   expect ground[..spot_count].all(height => height > 0)
   for column in 0..width { expect ground[column] > ground[spot_count - width + column] }
 }
+
+// On this hillside, rust's stream begins by running straight down column K.
+fn k(row: Int) -> Spot { (row - 1) * width + 10 }
+
+test "a twig turns a stream aside at dawn, and claims nothing" {
+  var hill = after_days(1, 2, [:rust])
+  hill.plan(Work { by: :jade, tool: :twig, spot: k(4) })
+  expect hill.water.is_wet[k(4)]
+  hill.pass_day(3, [:rust])
+  expect not hill.water.is_wet[k(4)] and hill.cores[k(4)].has_bare_twig()
+  expect hill.owner(k(4)) is none and hill.planned.is_empty()
+}
+
+test "a notch draws a stream toward it" {
+  var hill = after_days(1, 2, [:rust])
+  hill.plan(Work { by: :rust, tool: :chip, spot: k(4) + 1 })
+  expect not hill.water.is_wet[k(4) + 1]
+  hill.pass_day(3, [:rust])
+  expect hill.water.depth[k(4) + 1] > 0
+}
+
+test "a spot takes one piece of work a day, and can't be chipped down to the river" {
+  var hill = Hillside(1)
+  chip = Work { by: :rust, tool: :chip, spot: k(20) }
+  while hill.cores[k(20)].height() > 20 {
+    hill.plan(chip)
+    expect hill.plan(chip) fails :spot_busy
+    hill.pass_day(1, [])
+  }
+
+  expect hill.plan(chip) fails :too_low
+  expect hill.water.ground[k(20)] > 0
+}

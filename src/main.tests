@@ -123,3 +123,56 @@ test "a day that can't be saved doesn't happen, and the next one does" {
     expect send("ann", "score").starts_with("Season 1, day 1.")
   })
 }
+
+test "moves cost effort, happen at dawn and are refused for nothing" {
+  with_server(() => {
+    expect send("guest", "twig k4").starts_with("Sorry, you have no spring.")
+    _ = join("ann")
+    expect send("ann", "twig k4") == "At dawn you'll lay a twig at K4. You have 3 effort left."
+    expect send("ann", "chip k4") == "Sorry, someone is already working there today."
+    expect send("ann", "chip k21").starts_with("Sorry, a spot is a column and a row")
+    expect send("ann", "chip a1") == "At dawn you'll chip a notch at A1. You have 2 effort left."
+    expect send("ann", "map").contains(" 1 . c. ")
+    for spot in ["a2", "a3"] { expect send("ann", "twig {spot}").starts_with("At dawn") }
+    expect send("ann", "twig a4").starts_with("Sorry, you have no effort left.")
+    expect send("ann", "score").ends_with("0 effort\nMore effort comes on day 6.")
+
+    wait(6m)
+    expect send("ann", "map").contains(" 2 . #. ")
+    expect send("ann", "twig a4").ends_with("You have 0 effort left.")
+  })
+}
+
+test "a player on five connections at once can't spend more effort than they have" {
+  with_server(() => {
+    key = join("ann")
+    _ = join("bo")
+    for i in 0..5 { _ = send("ann-{i}", "resume {key}") }
+    replies = simulate(only: [], () => tasks.map_index(5, i => send("ann-{i}", "twig a{i + 1}")))
+    expect replies.count(reply => reply.starts_with("At dawn")) == 4
+    expect send("bo", "twig b1").ends_with("You have 3 effort left.")
+  })
+}
+
+test "when two players work one spot at once, only one does and only one pays" {
+  with_server(() => {
+    names = ["ann", "bo"]
+    for name in names { _ = join(name) }
+    replies = simulate(only: [], () => tasks.map(names, name => send(name, "chip k4")))
+    expect replies.count(reply => reply.starts_with("At dawn")) == 1
+    score = send("ann", "score")
+    expect score.count("3 effort") == 1 and score.count("4 effort") == 1
+  })
+}
+
+// This runs many times, each with a different crash, power loss or disk fault.
+test "whatever fails, a move is planned exactly if it's paid for, and a confirmed one is kept" {
+  scenarios.run(main, settings: ["--listen", "127.0.0.1:8090", "--day", "24h"], () => {
+    _ = join("ann")
+    reply = simulate(() => send("ann", "twig a1"))
+
+    is_planned = send("guest", "map").contains(" 1 . t. ")
+    expect send("guest", "score").contains(if is_planned { "3 effort" } else { "4 effort" })
+    expect is_planned or not reply.starts_with("At dawn")
+  })
+}

@@ -5,8 +5,9 @@ import ./hillside { Hillside }
 import ./water { Current }
 
 pub const legend = """
-  Stone: a color's letter, or . for bare rock.  Marks: * spring, ! spillway, # twig
+  Stone: a color's letter, or . for bare rock
   Water: 1-9 pool depth in cm (+ is deeper), v < > ^ running, ~ awash
+  Marks: * spring, ! spillway, # twig, t or c a twig or a chip that's due at dawn
   """
 
 pub fn draw(hill: Hillside) -> Text {
@@ -35,6 +36,10 @@ fn water_sign(hill: Hillside, spot: Spot, current: Current?) -> Text {
 }
 
 fn mark(hill: Hillside, spot: Spot, is_spillway: Bool) -> Str {
+  if hill.work_at(spot) is some(work) {
+    return if work.tool is :twig { "t" } else { "c" }
+  }
+
   if Color.all.any(color => color.spring == spot) { return "*" }
   if is_spillway { return "!" }
   if hill.cores[spot].has_bare_twig() { "#" } else { " " }

@@ -12,8 +12,30 @@ pub type KeyHash = [u8; 32]
 
 pub fn hash_key(key: Str) -> KeyHash { sha256.sha256(key) }
 
-pub type Player { pub readonly name: Name, pub readonly color: Color, pub readonly key: KeyHash }
+// A move costs one effort. It builds up, so that a player who looks in seldom loses little.
+pub const first_effort = 4
+pub const max_effort = 10
+pub const days_per_effort = 6
+
+pub type Effort = Int where 0 <= it <= max_effort
+
+pub type Player {
+  pub readonly name: Name,
+  pub readonly color: Color,
+  pub readonly key: KeyHash,
+  pub readonly effort: Effort = first_effort,
+}
 
 pub Player is store.Row
 
 pub fn Player.new(name: Name, color: Color, key: KeyHash) -> Player { Player { name, color, key } }
+
+pub fn Player.spend_effort(edit self) {
+  require @effort > 0
+
+  @effort -= 1
+}
+
+pub fn Player.regain_effort(edit self) {
+  if @effort < max_effort { @effort += 1 }
+}

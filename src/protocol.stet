@@ -1,19 +1,26 @@
 // Parses a line from a client into a command.
+import ./grid { Spot }
+import ./hillside { Tool }
 import ./players { Name }
 import ./refusal { Refusal }
+import ./stone
 
 // What anyone may look at, with or without a spring.
 pub type Query = map | score | water
 
-pub type Command = help | join(Name) | resume(key: Text) | query(Query) | quit
+pub type Command = help | join(Name) | resume(key: Text) | move(Tool, Spot) | query(Query) | quit
 
-const verbs: List<Text> = ["help", "join", "resume", "map", "score", "water", "quit"]
+const verbs: List<Text> = [
+  "help", "join", "resume", "twig", "chip", "map", "score", "water", "quit",
+]
 
 pub const help = """
   join NAME     take a free spring, and get its key
   resume KEY    come back to your spring
+  twig SPOT     lay a twig, which raises a spot such as K7 by {stone.twig_height} mm
+  chip SPOT     chip a notch {stone.notch_depth} mm deep, which may uncover older stone
   map           show surface colors, pool depths and spillways
-  score         show everyone's territory
+  score         show everyone's territory and effort
   water         account for all the water
   quit          leave; your spring keeps flowing
   """
@@ -27,6 +34,8 @@ pub fn parse(line: [u8]) -> Command? fails Refusal {
     ("help", []) => :help
     ("join", [name]) => :join(Name.of(name) else fail Refusal.bad_name)
     ("resume", [key]) => :resume(key)
+    ("twig", [spot]) => :move(:twig, parse_spot(spot))
+    ("chip", [spot]) => :move(:chip, parse_spot(spot))
     ("map", []) => :query(:map)
     ("score", []) => :query(:score)
     ("water", []) => :query(:water)
@@ -34,3 +43,5 @@ pub fn parse(line: [u8]) -> Command? fails Refusal {
     else => fail if verbs.has(verb) { Refusal.wrong_arguments } else { Refusal.unknown_command }
   }
 }
+
+fn parse_spot(word: Str) -> Spot { grid.parse_spot(word) else fail Refusal.bad_spot }

@@ -8,4 +8,9 @@ pub table Refusal | message: Str {
   no_free_spring  | "every spring is taken until next season. You can still watch."
   already_playing | "you already tend a spring."
   wrong_key       | "that key doesn't open a spring this season."
+  bad_spot        | "a spot is a column and a row, from A1 to Y20."
+  not_playing     | "you have no spring. Use `join NAME` or `resume KEY`."
+  no_effort       | "you have no effort left. `score` says when more comes."
+  spot_busy       | "someone is already working there today."
+  too_low         | "a notch there would reach the level of the river."
 }

@@ -7,7 +7,7 @@ import ./water { Water }
 pub fn answer(game: Season, query: Query) -> Text {
   match query {
     :map => [heading(game), maps.draw(game.hillside), maps.legend].join("\n")
-    :score => ([heading(game)] + game.standings().map(standing_line)).join("\n")
+    :score => score(game)
     :water => water_account(game.hillside.water)
   }
 }
@@ -15,6 +15,19 @@ pub fn answer(game: Season, query: Query) -> Text {
 fn heading(game: Season) -> Text {
   if not game.has_begun() { return "Season {game.number} begins when somebody joins." }
   "Season {game.number}, day {game.day}."
+}
+
+fn score(game: Season) -> Text {
+  var lines: List<Text> = [heading(game)]
+  for standing in game.standings() {
+    lines.push("{standing_line(standing).pad_end(36)} {standing.effort} effort")
+  }
+
+  if game.has_begun() {
+    lines.push("More effort comes on day {game.next_effort_day()}.")
+  }
+
+  lines.join("\n")
 }
 
 fn standing_line(standing: Standing) -> Text {

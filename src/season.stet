@@ -1,8 +1,9 @@
 // One game, from the first spring to the last day. Nothing here waits or uses a port.
 import server/store
 import ./colors { Color }
-import ./hillside { Hillside }
-import ./players { KeyHash, Name, Player }
+import ./grid { Spot }
+import ./hillside { Hillside, Tool, Work }
+import ./players { Effort, KeyHash, Name, Player, days_per_effort }
 import ./refusal { Refusal }
 
 pub type Season {
@@ -30,6 +31,15 @@ pub fn Season.join(edit self, name: Name, key: KeyHash) -> Player fails Refusal 
   player
 }
 
+// Plans a move for the player with this key, and returns the effort that they have left.
+pub fn Season.make_move(edit self, key: KeyHash, tool: Tool, spot: Spot) -> Effort fails Refusal {
+  seat = @players.find_where(player => player.key == key) else fail Refusal.not_playing
+  if @players[seat].effort == 0 { fail Refusal.no_effort }
+  @hillside.plan(Work { by: @players[seat].color, tool, spot })
+  @players[seat].spend_effort()
+  @players[seat].effort
+}
+
 // Time stands still until somebody joins.
 pub fn Season.has_begun(self) -> Bool { not @players.is_empty() }
 
@@ -37,9 +47,14 @@ pub fn Season.pass_day(edit self) {
   if not @has_begun() { return }
   @day += 1
   @hillside.pass_day(@day, @players.map(player => player.color))
+  if @day % days_per_effort == 0 {
+    for edit player in @players { player.regain_effort() }
+  }
 }
 
-pub data Standing { name: Name, color: Color, territory: Size }
+pub fn Season.next_effort_day(self) -> Size { (@day + 1).round_up(days_per_effort) }
+
+pub data Standing { name: Name, color: Color, territory: Size, effort: Effort }
 
 // Returns the players, from the one with the most territory.
 pub fn Season.standings(self) -> List<Standing> {
@@ -48,6 +63,7 @@ pub fn Season.standings(self) -> List<Standing> {
       name: player.name,
       color: player.color,
       territory: @hillside.territory(player.color),
+      effort: player.effort,
     })
     .sorted_by(standing => -standing.territory)
 }

@@ -5,6 +5,8 @@ import error
 import net
 import server/listener
 import server/rules
+import ./grid { Spot }
+import ./hillside { Tool }
 import ./players { KeyHash, Name, Player }
 import ./protocol { Command }
 import ./refusal { Refusal }
@@ -69,6 +71,7 @@ fn Session.run(edit self, command: Command) -> Text {
     :help => protocol.help
     :join(name) => @join(name)
     :resume(key) => @resume(players.hash_key(key))
+    :move(tool, spot) => make_move(@key else fail Refusal.not_playing, tool, spot)
     :query(query) => reports.answer(database.state().season, query)
     :quit => {
       @is_over = true
@@ -93,6 +96,16 @@ fn Session.resume(edit self, key: KeyHash) -> Text {
   player = database.state().season.player_with(key) else fail Refusal.wrong_key
   @key = key
   welcome(player)
+}
+
+fn make_move(key: KeyHash, tool: Tool, spot: Spot) -> Text {
+  effort = database.change(rules.no_caller(), (state, _) => state.season.make_move(key, tool, spot))
+  plan = match tool {
+    :twig => "lay a twig"
+    :chip => "chip a notch"
+  }
+
+  "At dawn you'll {plan} at {grid.name(spot)}. You have {effort} effort left."
 }
 
 fn welcome(player: Player) -> Text {
