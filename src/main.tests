@@ -176,3 +176,13 @@ test "whatever fails, a move is planned exactly if it's paid for, and a confirme
     expect is_planned or not reply.starts_with("At dawn")
   })
 }
+
+test "anyone can look at a spot and take its core" {
+  with_server(() => {
+    expect send("guest", "look k1").starts_with("K1 is bare rock, ")
+    _ = join("ann")
+    wait(15m)
+    expect send("guest", "look k1").contains("It's crossed by 100 litres a day, running south.")
+    expect send("guest", "core k1").contains(" mm  rust stone from ann, day")
+  })
+}

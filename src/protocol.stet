@@ -6,12 +6,12 @@ import ./refusal { Refusal }
 import ./stone
 
 // What anyone may look at, with or without a spring.
-pub type Query = map | score | water
+pub type Query = map | look(Spot) | core(Spot) | score | water
 
 pub type Command = help | join(Name) | resume(key: Text) | move(Tool, Spot) | query(Query) | quit
 
 const verbs: List<Text> = [
-  "help", "join", "resume", "twig", "chip", "map", "score", "water", "quit",
+  "help", "join", "resume", "twig", "chip", "map", "look", "core", "score", "water", "quit",
 ]
 
 pub const help = """
@@ -20,6 +20,8 @@ pub const help = """
   twig SPOT     lay a twig, which raises a spot such as K7 by {stone.twig_height} mm
   chip SPOT     chip a notch {stone.notch_depth} mm deep, which may uncover older stone
   map           show surface colors, pool depths and spillways
+  look SPOT     describe a spot's water, and the heights around it
+  core SPOT     take a core sample, which shows a spot's past owners
   score         show everyone's territory and effort
   water         account for all the water
   quit          leave; your spring keeps flowing
@@ -37,6 +39,8 @@ pub fn parse(line: [u8]) -> Command? fails Refusal {
     ("twig", [spot]) => :move(:twig, parse_spot(spot))
     ("chip", [spot]) => :move(:chip, parse_spot(spot))
     ("map", []) => :query(:map)
+    ("look", [spot]) => :query(:look(parse_spot(spot)))
+    ("core", [spot]) => :query(:core(parse_spot(spot)))
     ("score", []) => :query(:score)
     ("water", []) => :query(:water)
     ("quit", []) => :quit

@@ -2,11 +2,14 @@
 import ./maps
 import ./protocol { Query }
 import ./season { Season, Standing }
+import ./survey
 import ./water { Water }
 
 pub fn answer(game: Season, query: Query) -> Text {
   match query {
     :map => [heading(game), maps.draw(game.hillside), maps.legend].join("\n")
+    :look(spot) => survey.look(game.hillside, spot)
+    :core(spot) => survey.core_sample(game.hillside.cores[spot], spot, color => game.name_of(color))
     :score => score(game)
     :water => water_account(game.hillside.water)
   }

@@ -22,6 +22,11 @@ pub fn Season.player_with(self, key: KeyHash) -> Player? {
   @players.first_where(player => player.key == key)
 }
 
+pub fn Season.name_of(self, color: Color) -> Name {
+  player = @players.first_where(each => each.color == color) else panic("that color has no player")
+  player.name
+}
+
 // Gives a new player the next free spring.
 pub fn Season.join(edit self, name: Name, key: KeyHash) -> Player fails Refusal {
   if @players.any(player => player.name.equals_no_case_ascii(name)) { fail Refusal.name_taken }
