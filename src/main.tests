@@ -100,7 +100,7 @@ test "days pass once somebody joins, and go on from where a crash left them" {
     _ = join("ann")
     wait(12m)
     map = send("guest", "map")
-    expect map.starts_with("Season 1, day 12.") and map.contains("Rv")
+    expect map.starts_with("Season 1, day 12 of 360.") and map.contains("Rv")
     expect send("guest", "water").contains("1,200 litres")
 
     power_loss()
@@ -108,7 +108,7 @@ test "days pass once somebody joins, and go on from where a crash left them" {
     start([])
     expect send("later", "map") == map
     wait(1m)
-    expect send("later", "score").starts_with("Season 1, day 13.")
+    expect send("later", "score").starts_with("Season 1, day 13 of 360.")
   })
 }
 
@@ -117,10 +117,10 @@ test "a day that can't be saved doesn't happen, and the next one does" {
     _ = join("ann")
     set_disk_fault(:full)
     wait(2m)
-    expect send("ann", "score").starts_with("Season 1, day 0.")
+    expect send("ann", "score").starts_with("Season 1, day 0 of 360.")
     set_disk_fault(:ok)
     wait(1m)
-    expect send("ann", "score").starts_with("Season 1, day 1.")
+    expect send("ann", "score").starts_with("Season 1, day 1 of 360.")
   })
 }
 
@@ -184,5 +184,22 @@ test "anyone can look at a spot and take its core" {
     wait(15m)
     expect send("guest", "look k1").contains("It's crossed by 100 litres a day, running south.")
     expect send("guest", "core k1").contains(" mm  rust stone from ann, day")
+  })
+}
+
+test "after a season, every spring is free and old keys open nothing" {
+  scenarios.run(main, settings: ["--listen", "127.0.0.1:8090", "--day", "1s"], () => {
+    key = join("ann")
+    wait(362s)
+    expect send("ann", "score").starts_with("Season 1 is over. The winner is ann, with ")
+    expect send("ann", "twig a1").starts_with("Sorry, this season is over.")
+    expect send("bo", "join bo").starts_with("Sorry, this season is over.")
+
+    wait(20s)
+    expect send("bo", "score").starts_with("Season 2 begins when somebody joins.\nLast season:")
+    expect send("bo", "join bo").starts_with("Welcome, bo. You tend the rust spring")
+    expect send("ann", "twig a1").starts_with("Sorry, you have no spring.")
+    expect send("ann", "join ann").starts_with("Welcome, ann. You tend the jade spring")
+    expect send("old", "resume {key}").starts_with("Sorry, that key doesn't open a spring")
   })
 }

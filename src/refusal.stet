@@ -13,4 +13,5 @@ pub table Refusal | message: Str {
   no_effort       | "you have no effort left. `score` says when more comes."
   spot_busy       | "someone is already working there today."
   too_low         | "a notch there would reach the level of the river."
+  season_over     | "this season is over. `score` says when the next one opens."
 }

@@ -17,7 +17,20 @@ pub fn answer(game: Season, query: Query) -> Text {
 
 fn heading(game: Season) -> Text {
   if not game.has_begun() { return "Season {game.number} begins when somebody joins." }
-  "Season {game.number}, day {game.day}."
+  if not game.is_over() {
+    return "Season {game.number}, day {game.day} of {season.last_day}."
+  }
+
+  wait = game.days_until_next().with_noun("day", "days")
+  "Season {game.number} is over. {verdict(game.standings())} The next opens in {wait}."
+}
+
+// Players who tie for the most territory share the win.
+fn verdict(standings: [Standing]) -> Text {
+  most = standings.map(standing => standing.territory).max() else panic("somebody played")
+  winners = standings.filter(standing => standing.territory == most).map(winner => winner.name)
+  title = if winners.size == 1 { "The winner is" } else { "The winners are" }
+  "{title} {winners.join(" and ")}, with {most.with_noun("spot", "spots")}."
 }
 
 fn score(game: Season) -> Text {
@@ -26,8 +39,13 @@ fn score(game: Season) -> Text {
     lines.push("{standing_line(standing).pad_end(36)} {standing.effort} effort")
   }
 
-  if game.has_begun() {
+  if game.has_begun() and game.next_effort_day() < season.last_day {
     lines.push("More effort comes on day {game.next_effort_day()}.")
+  }
+
+  if not game.previous_result.is_empty() {
+    lines.push("Last season: {verdict(game.previous_result)}")
+    lines += game.previous_result.map(standing_line)
   }
 
   lines.join("\n")

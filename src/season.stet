@@ -6,11 +6,17 @@ import ./hillside { Hillside, Tool, Work }
 import ./players { Effort, KeyHash, Name, Player, days_per_effort }
 import ./refusal { Refusal }
 
+pub const last_day = 360
+
+// The finished hillside is on show for this many days, and then the next season opens.
+pub const rest_days = 15
+
 pub type Season {
   pub readonly number: Int,
   pub readonly day: Size = 0,
   pub readonly hillside: Hillside,
   pub readonly players: List<Player> = [],
+  pub readonly previous_result: List<Standing> = [],
 }
 
 pub Season is store.Row
@@ -29,6 +35,7 @@ pub fn Season.name_of(self, color: Color) -> Name {
 
 // Gives a new player the next free spring.
 pub fn Season.join(edit self, name: Name, key: KeyHash) -> Player fails Refusal {
+  if @is_over() { fail Refusal.season_over }
   if @players.any(player => player.name.equals_no_case_ascii(name)) { fail Refusal.name_taken }
   color = Color.all.get(@players.size) else fail Refusal.no_free_spring
   player = Player(name, color, key)
@@ -39,6 +46,7 @@ pub fn Season.join(edit self, name: Name, key: KeyHash) -> Player fails Refusal 
 // Plans a move for the player with this key, and returns the effort that they have left.
 pub fn Season.make_move(edit self, key: KeyHash, tool: Tool, spot: Spot) -> Effort fails Refusal {
   seat = @players.find_where(player => player.key == key) else fail Refusal.not_playing
+  if @is_over() { fail Refusal.season_over }
   if @players[seat].effort == 0 { fail Refusal.no_effort }
   @hillside.plan(Work { by: @players[seat].color, tool, spot })
   @players[seat].spend_effort()
@@ -48,9 +56,21 @@ pub fn Season.make_move(edit self, key: KeyHash, tool: Tool, spot: Spot) -> Effo
 // Time stands still until somebody joins.
 pub fn Season.has_begun(self) -> Bool { not @players.is_empty() }
 
+pub fn Season.is_over(self) -> Bool { @day >= last_day }
+
+pub fn Season.days_until_next(self) -> Int { last_day + rest_days - @day }
+
 pub fn Season.pass_day(edit self) {
   if not @has_begun() { return }
   @day += 1
+  if @day <= last_day {
+    @play_day()
+  } else if @days_until_next() <= 0 {
+    self = Season { ..Season(@number + 1), previous_result: @standings() }
+  }
+}
+
+fn Season.play_day(edit self) {
   @hillside.pass_day(@day, @players.map(player => player.color))
   if @day % days_per_effort == 0 {
     for edit player in @players { player.regain_effort() }

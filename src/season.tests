@@ -1,0 +1,61 @@
+import random
+import ./grid { spot_count }
+
+fn key_of(seat: Int) -> KeyHash { players.hash_key("key {seat}") }
+
+fn with_players(number: Int, count: Int) -> Season {
+  var game = Season(number)
+  for seat in 0..count { _ = game.join("player{seat}", key_of(seat)) }
+  game
+}
+
+test "effort builds up every six days, to ten" {
+  var game = with_players(1, 1)
+  for day in 1..=50 {
+    game.pass_day()
+    expect game.players[0].effort == min(4 + day / 6, 10)
+  }
+}
+
+test "a move on the eve of the last day counts, and then the hillside stays as it is" {
+  var game = with_players(1, 2)
+  for _ in 0..359 { game.pass_day() }
+  _ = game.make_move(key_of(0), :twig, 0)
+  game.pass_day()
+  expect game.hillside.cores[0].has_bare_twig()
+  expect game.make_move(key_of(0), :twig, 1) fails :season_over
+
+  finished = copy game
+  for _ in 0..14 { game.pass_day() }
+  expect game.number == 1 and game.hillside == finished.hillside
+
+  game.pass_day()
+  expect game.number == 2 and game.day == 0 and game.players.is_empty()
+  expect game.previous_result == finished.standings()
+  expect game.hillside.water.ground != Season(1).hillside.water.ground
+}
+
+// Six players make every move that they can afford, either anywhere or crowded around one spring.
+test "through a whole season, the water suits the ground and is all counted" {
+  number = each(1..4)
+  is_crowded = each(false, true)
+  var game = with_players(number, 6), rng = random.new(number)
+  while not game.is_over() {
+    for seat in 0..6 {
+      spot = if is_crowded { 9 + rng.below(3) + 25 * rng.below(2) } else { rng.below(spot_count) }
+      _ = game.make_move(key_of(seat), if rng.chance(0.5) { :twig } else { :chip }, spot) catch _ {}
+    }
+
+    game.pass_day()
+    water = game.hillside.water
+    expect water.stored() + water.evaporated + water.drained == 600 * game.day
+    for spot, core in game.hillside.cores {
+      expect water.ground[spot] == core.height() > 0
+      expect water.is_wet[spot] or water.held_at(spot) == 0
+      expect game.hillside.tints[spot].sum() <= 10_000
+      expect core.crust.sum() < 4000
+    }
+  }
+
+  expect game.standings().sum(standing => standing.territory) > 400
+}
