@@ -203,3 +203,45 @@ test "after a season, every spring is free and old keys open nothing" {
     expect send("old", "resume {key}").starts_with("Sorry, that key doesn't open a spring")
   })
 }
+
+test "a watcher gets one map at each dawn, until it stops" {
+  with_server(() => {
+    _ = join("ann")
+    expect send("guest", "watch on").starts_with("Season 1, day 0 of")
+    _ = send("ann", "twig a1")
+    expect send("guest", "") == ""
+
+    wait(1m)
+    pushed = send("guest", "")
+    expect pushed.starts_with("Season 1, day 1 of") and pushed.count("Season") == 1
+    expect not pushed.contains("\u{1b}")
+
+    expect send("guest", "color on") == "Maps will be in color."
+    wait(1m)
+    expect send("guest", "").contains("\u{1b}[")
+    expect send("guest", "watch off") == "You aren't watching."
+    wait(1m)
+    expect send("guest", "") == ""
+  })
+}
+
+test "a silent guest is sent away, but not a player or a watcher" {
+  with_server(() => {
+    _ = join("ann")
+    _ = send("watcher", "watch on")
+    _ = send("guest", "help")
+    wait(31m)
+    expect send("guest", "") == "Sorry, you've been silent too long. Goodbye."
+    expect send("watcher", "").contains("Season 1, day 31 of")
+    expect send("ann", "twig a1").starts_with("At dawn")
+  })
+}
+
+test "a watcher who stops reading holds nobody up" {
+  with_server(() => {
+    _ = join("ann")
+    _ = send("stuck", "color on\nwatch on")
+    wait(20m)
+    expect send("ann", "score").starts_with("Season 1, day 20 of")
+  })
+}

@@ -10,7 +10,12 @@ pub const legend = """
   Marks: * spring, ! spillway, # twig, t or c a twig or a chip that's due at dawn
   """
 
-pub fn draw(hill: Hillside) -> Text {
+// With `ansi`, a spot's background has its owner's color too, and is darker under a pool.
+pub type Style = plain | ansi
+
+const ansi_reset = "\u{1b}[0m"
+
+pub fn draw(hill: Hillside, style: Style) -> Text {
   currents = hill.water.currents()
   spillways = hill.water.spillways()
   var map = "  "
@@ -18,13 +23,26 @@ pub fn draw(hill: Hillside) -> Text {
   for row in 0..hill_rows {
     map.add("\n{"{row + 1}".pad_start(2)} ")
     for spot in row * width..(row + 1) * width {
+      if style is :ansi { map.add(ansi_colors(hill, spot)) }
       map.add(hill.owner(spot)?.letter else ".")
       map.add(water_sign(hill, spot, currents[spot]))
       map.add(mark(hill, spot, spillways.has(spot)))
     }
+
+    if style is :ansi { map.add(ansi_reset) }
   }
 
   map.lines().map(line => line.trim_end()).join("\n")
+}
+
+fn ansi_colors(hill: Hillside, spot: Spot) -> Text {
+  (black, white, dry_rock, pool_rock) = (16, 231, 251, 241)
+  owner = hill.owner(spot)
+  if hill.water.depth[spot] > 0 {
+    "\u{1b}[38;5;{white};48;5;{owner?.pool_shade else pool_rock}m"
+  } else {
+    "\u{1b}[38;5;{black};48;5;{owner?.dry_shade else dry_rock}m"
+  }
 }
 
 fn water_sign(hill: Hillside, spot: Spot, current: Current?) -> Text {

@@ -3,28 +3,44 @@ import ./grid { Spot }
 import ./hillside { Tool }
 import ./players { Name }
 import ./refusal { Refusal }
+import ./season
 import ./stone
 
 // What anyone may look at, with or without a spring.
 pub type Query = map | look(Spot) | core(Spot) | score | water
 
-pub type Command = help | join(Name) | resume(key: Text) | move(Tool, Spot) | query(Query) | quit
+pub type Command =
+  | help
+  | join(Name)
+  | resume(key: Text)
+  | move(Tool, Spot)
+  | query(Query)
+  | watch(Bool)
+  | color(Bool)
+  | quit
 
 const verbs: List<Text> = [
-  "help", "join", "resume", "twig", "chip", "map", "look", "core", "score", "water", "quit",
+  "help", "join", "resume", "twig", "chip", "map", "look", "core", "score", "water", "watch",
+  "color", "quit",
 ]
 
 pub const help = """
-  join NAME     take a free spring, and get its key
-  resume KEY    come back to your spring
-  twig SPOT     lay a twig, which raises a spot such as K7 by {stone.twig_height} mm
-  chip SPOT     chip a notch {stone.notch_depth} mm deep, which may uncover older stone
-  map           show surface colors, pool depths and spillways
-  look SPOT     describe a spot's water, and the heights around it
-  core SPOT     take a core sample, which shows a spot's past owners
-  score         show everyone's territory and effort
-  water         account for all the water
-  quit          leave; your spring keeps flowing
+  Your spring's water stains stone your color, and whoever has the most spots
+  after {season.last_day} days wins. Water fills hollows and spills at the lowest rim. It leaves
+  the most stone where it runs thin, so it slowly dams its own route. Steer it
+  with twigs and notches, which cost one effort each and are made at the next dawn.
+    join NAME     take a free spring, and get its key
+    resume KEY    come back to your spring
+    twig SPOT     lay a twig, which raises a spot such as K7 by {stone.twig_height} mm
+    chip SPOT     chip a notch {stone.notch_depth} mm deep, which may uncover older stone
+    map           show surface colors, pool depths and spillways
+    look SPOT     describe a spot's water, and the heights around it
+    core SPOT     take a core sample, which shows a spot's past owners
+    score         show everyone's territory and effort
+    water         account for all the water
+    watch on|off  send the map at each dawn
+    color on|off  paint the map, for a terminal with 256 colors
+    quit          leave; your spring keeps flowing
   """
 
 // Returns none for a blank line.
@@ -43,9 +59,17 @@ pub fn parse(line: [u8]) -> Command? fails Refusal {
     ("core", [spot]) => :query(:core(parse_spot(spot)))
     ("score", []) => :query(:score)
     ("water", []) => :query(:water)
+    ("watch", [setting]) => :watch(parse_switch(setting))
+    ("color", [setting]) => :color(parse_switch(setting))
     ("quit", []) => :quit
     else => fail if verbs.has(verb) { Refusal.wrong_arguments } else { Refusal.unknown_command }
   }
 }
 
 fn parse_spot(word: Str) -> Spot { grid.parse_spot(word) else fail Refusal.bad_spot }
+
+fn parse_switch(word: Str) -> Bool {
+  if word.equals_no_case_ascii("on") { return true }
+  if word.equals_no_case_ascii("off") { return false }
+  fail Refusal.wrong_arguments
+}

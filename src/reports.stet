@@ -5,9 +5,9 @@ import ./season { Season, Standing }
 import ./survey
 import ./water { Water }
 
-pub fn answer(game: Season, query: Query) -> Text {
+pub fn answer(game: Season, query: Query, style: maps.Style) -> Text {
   match query {
-    :map => [heading(game), maps.draw(game.hillside), maps.legend].join("\n")
+    :map => [heading(game), maps.draw(game.hillside, style), maps.legend].join("\n")
     :look(spot) => survey.look(game.hillside, spot)
     :core(spot) => survey.core_sample(game.hillside.cores[spot], spot, color => game.name_of(color))
     :score => score(game)

@@ -56,6 +56,11 @@ pub fn Season.make_move(edit self, key: KeyHash, tool: Tool, spot: Spot) -> Effo
 // Time stands still until somebody joins.
 pub fn Season.has_begun(self) -> Bool { not @players.is_empty() }
 
+// The season's number and its day.
+pub type Date = (Int, Size)
+
+pub fn Season.date(self) -> Date { (@number, @day) }
+
 pub fn Season.is_over(self) -> Bool { @day >= last_day }
 
 pub fn Season.days_until_next(self) -> Int { last_day + rest_days - @day }

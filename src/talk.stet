@@ -7,10 +7,12 @@ import server/listener
 import server/rules
 import ./grid { Spot }
 import ./hillside { Tool }
+import ./maps
 import ./players { KeyHash, Name, Player }
 import ./protocol { Command }
 import ./refusal { Refusal }
 import ./reports
+import ./season { Date }
 import ./state { database }
 
 const max_line_size = 256
@@ -24,16 +26,42 @@ pub const options: listener.Options = listener.Options {
 
 const greeting = "The Overflowing Terraces. Type `help`, or `join NAME` to tend a spring."
 
-type Session { key: KeyHash? = none, has_sent_command: Bool = false, is_over: Bool = false }
+type Session {
+  key: KeyHash? = none,
+  style: maps.Style = :plain,
+  watched: Date? = none,  // The date of the latest map that was sent, while the client is watching.
+  has_sent_command: Bool = false,
+  is_over: Bool = false,
+}
 
 pub fn handle_connection(edit connection: listener.Connection) {
   var session = Session {}
   send(edit connection, greeting)
   while not session.is_over {
-    connection.mark_idle()  // A shutdown doesn't wait for a connection that is between requests.
-    line = connection.read_line(max_line_size)
+    // A client that falls behind skips to the latest map, so it needs no outbox.
+    if session.watched is some(date) and date != database.state().season.date() {
+      send(edit connection, session.watch())
+    }
+
+    line = session.next_line(edit connection) else continue
     if session.respond(line) is some(reply) { send(edit connection, reply) }
   }
+}
+
+// Returns none if the client is watching and there may be a new map for it first.
+fn Session.next_line(self, edit connection: listener.Connection) -> List<u8>? {
+  // It's a slow game, so only a guest who isn't watching is sent away for being silent.
+  is_staying = @watched is not none or @player() is not none
+  connection.idle_timeout = if is_staying { forever } else { options.idle_timeout }
+  connection.mark_idle()  // A shutdown doesn't wait for a connection that is between requests.
+
+  date = @watched else return connection.read_line(max_line_size)
+  dawn = database.watch(state => state.season.date() != date) catch e {
+    Log.line("can't watch for the next day: {e}")
+    fail listener.EndReason.aborted
+  }
+
+  connection.read_line_or(max_line_size, dawn.key, () => dawn.is_due())
 }
 
 // Every message ends with an empty line, so that a client can tell where it stops.
@@ -72,12 +100,28 @@ fn Session.run(edit self, command: Command) -> Text {
     :join(name) => @join(name)
     :resume(key) => @resume(players.hash_key(key))
     :move(tool, spot) => make_move(@key else fail Refusal.not_playing, tool, spot)
-    :query(query) => reports.answer(database.state().season, query)
+    :query(query) => reports.answer(database.state().season, query, @style)
+    :watch(true) => @watch()
+    :watch(false) => {
+      @watched = none
+      "You aren't watching."
+    }
+    :color(is_on) => {
+      @style = if is_on { :ansi } else { :plain }
+      "Maps will be {if is_on { "in color" } else { "plain" }}."
+    }
     :quit => {
       @is_over = true
       "Goodbye."
     }
   }
+}
+
+// Returns today's map, and waits for the next.
+fn Session.watch(edit self) -> Text {
+  state = database.state()
+  @watched = state.season.date()
+  reports.answer(state.season, :map, @style)
 }
 
 // The key is looked up for each command, since a connection can outlive it.
