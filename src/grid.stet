@@ -21,8 +21,22 @@ pub table Direction | arrow: Str {
 
 pub fn is_river(cell: Cell) -> Bool { cell >= spot_count }
 
+// Whether two cells share a side.
+pub spec fn touches(a: Int, b: Int) -> Bool {
+  b == a + width
+    or a == b + width
+    or (b == a + 1 and b % width != 0)
+    or (a == b + 1 and a % width != 0)
+}
+
+pub proof fn neighbors_are_all_that_touch(a: Cell, b: Cell) {
+  claim touches(a, b) == Direction.all.any(direction => neighbor(a, direction) == b)
+}
+
 // Returns none at a wall.
 pub fn neighbor(cell: Cell, direction: Direction) -> Cell? {
+  claim if result is some(next) { touches(cell, next) }
+
   match direction {
     :south => if cell + width < cell_count { cell + width } else { none }
     :west => if cell % width > 0 { cell - 1 } else { none }
@@ -33,9 +47,34 @@ pub fn neighbor(cell: Cell, direction: Direction) -> Cell? {
 
 // Returns `start` and every cell that can be reached from it through cells that belong.
 pub fn region(start: Cell, belongs: pure fn(Cell) -> Bool) -> List<Cell> {
+  claim result.size > 0 and result[0] == start
+  claim every cell in result { cell == start or belongs(cell) }
+  claim every i in 0..result.size {
+    every j in 0..i { result[i] != result[j] }
+  }
+
+  claim every cell in result {
+    every next in 0..cell_count {
+      if touches(cell, next) and belongs(next) { result.has(next) }
+    }
+  }
+
   var found: List<Cell> = [start], is_found = [false; cell_count], searched = 0
   is_found[start] = true
   while searched < found.size {
+    invariant 0 <= searched <= found.size and found.size > 0 and found[0] == start
+    invariant every c in 0..cell_count { is_found[c] == found.has(c) }
+    invariant every c in found { c == start or belongs(c) }
+    invariant every i in 0..found.size {
+      every j in 0..i { found[i] != found[j] }
+    }
+
+    invariant every i in 0..searched {
+      every c in 0..cell_count {
+        if touches(found[i], c) and belongs(c) { is_found[c] }
+      }
+    }
+
     cell = found[searched]
     for direction in Direction.all {
       next = neighbor(cell, direction) else continue

@@ -4,13 +4,15 @@
 // Each day all the water is lifted and poured back where it was, onto that day's ground, along with
 // what the springs give. So there's no special case for pools that join, split or are breached.
 import server/store
-import ./grid { Cell, Direction, Spot, cell_count, neighbor }
+import ./grid { Cell, Direction, Spot, cell_count, neighbor, touches }
 
 // What a day takes from each cell that holds water.
 pub const evaporation = 1
 
 pub type Litres = Int where it >= 0
 pub type Heights = [Int; cell_count]
+
+pub type Depths = [Litres; cell_count]
 
 pub data Source { spot: Spot, litres: Litres }
 
@@ -19,15 +21,60 @@ pub data Run { from: Cell, direction: Direction, to: Cell, litres: Litres }
 
 pub type Water {
   pub readonly ground: Heights,
-  pub readonly depth: [Litres; cell_count] = [0; cell_count],
+  pub readonly depth: Depths = [0; cell_count],
   // Water that's too little to raise all of its pool by a millimetre. It's kept for the next day.
-  pub readonly swell: [Litres; cell_count] = [0; cell_count],
+  pub readonly swell: Depths = [0; cell_count],
   // Where water stood or ran on the latest day, and how it moved.
   pub readonly is_wet: [Bool; cell_count] = [false; cell_count],
   pub readonly runs: List<Run> = [],
   pub readonly supplied: Litres = 0,
   pub readonly evaporated: Litres = 0,
   pub readonly drained: Litres = 0,
+}
+  // **No water appears or vanishes.**
+  claim @supplied == @depth.sum() + @swell.sum() + @evaporated + @drained
+  // **A pool is level, and never above its rim.**
+  claim is_at_rest(@ground, @depth)
+  // **Water never runs uphill.**
+  claim are_downhill(@ground, @depth, @runs)
+
+// Nothing that touches standing water is lower than its surface.
+spec fn is_at_rest(ground: Heights, depth: Depths) -> Bool {
+  every a in 0..cell_count {
+    every b in 0..cell_count {
+      if depth[a] > 0 and touches(a, b) { ground[a] + depth[a] <= ground[b] + depth[b] }
+    }
+  }
+}
+
+// This goes by the levels at the end of the day, when a pool may have risen to meet its inflow.
+spec fn are_downhill(ground: Heights, depth: Depths, runs: [Run]) -> Bool {
+  every run in runs {
+    touches(run.from, run.to)
+      and ground[run.from] + depth[run.from] >= ground[run.to] + depth[run.to]
+  }
+}
+
+spec fn into_river(runs: [Run]) -> Int {
+  runs.sum(run => if run.to >= grid.spot_count { run.litres } else { 0 })
+}
+
+spec fn Water.evaporation_below(self, end: Int) -> Int {
+  range_list(0, end)
+    .sum(cell => min((@depth.get(cell) else 0) + (@swell.get(cell) else 0), evaporation))
+}
+
+pub proof fn joined_pools_share_one_level(water: Water, a: Cell, b: Cell) {
+  require touches(a, b), water.depth[a] > 0, water.depth[b] > 0
+  claim water.level(a) == water.level(b)
+}
+
+// If water ran out of a pool onto its rim, the pool stands exactly that high, and no other cell
+// beside it is lower.
+pub proof fn a_pool_spills_only_at_its_lowest_outlet(water: Water, run: Run, other: Cell) {
+  require water.runs.has(run), water.depth[run.from] > 0, water.depth[run.to] == 0
+  claim water.level(run.from) == water.ground[run.to]
+  claim if touches(run.from, other) { water.level(other) >= water.ground[run.to] }
 }
 
 pub Water is store.Row
@@ -43,14 +90,27 @@ pub fn Water.stored(self) -> Litres { @depth.sum() + @swell.sum() }
 
 // Returns the water a day later, when the ground has become `ground`.
 pub fn Water.next_day(self, ground: Heights, sources: [Source]) -> Water {
+  claim result.ground == ground
+  claim result.supplied == @supplied + sources.sum(source => source.litres)
+  claim result.evaporated == @evaporated + @evaporation_below(cell_count)
+  claim result.drained == @drained + into_river(result.runs)
+
   var flow = Flow { ground }, supplied = @supplied, evaporated = @evaporated
   for cell in 0..cell_count {
+    invariant flow.ground == ground and flow.is_sound()
+    invariant flow.total() + evaporated == @evaporated + @depth[..cell].sum() + @swell[..cell].sum()
+    invariant evaporated == @evaporated + @evaporation_below(cell)
+
     lost = min(@held_at(cell), evaporation)
     evaporated += lost
     flow.pour(cell, @held_at(cell) - lost)
   }
 
-  for source in sources {
+  for at, source in sources {
+    invariant flow.ground == ground and flow.is_sound()
+    invariant supplied == @supplied + sources[..at].sum(each => each.litres)
+    invariant flow.total() + evaporated + @drained == supplied
+
     supplied += source.litres
     flow.pour(source.spot, source.litres)
   }
@@ -119,8 +179,8 @@ data Step { from: Cell, direction: Direction, to: Cell }
 
 type Flow {
   ground: Heights,
-  depth: [Litres; cell_count] = [0; cell_count],
-  loose: [Litres; cell_count] = [0; cell_count],  // Water that has yet to find its place.
+  depth: Depths = [0; cell_count],
+  loose: Depths = [0; cell_count],  // Water that has yet to find its place.
   waiting: Heap<Waiting> = Heap(),
   is_wet: [Bool; cell_count] = [false; cell_count],
   runs: List<Run> = [],
@@ -129,19 +189,49 @@ type Flow {
 
 fn Flow.level(self, cell: Cell) -> Int { @ground[cell] + @depth[cell] }
 
+spec fn Flow.total(self) -> Int { @depth.sum() + @loose.sum() + @drained }
+
+spec fn Flow.is_sound(self) -> Bool {
+  is_at_rest(@ground, @depth)
+    and are_downhill(@ground, @depth, @runs)
+    and @drained == into_river(@runs)
+}
+
+spec fn Flow.goes_down(self, step: Step) -> Bool {
+  touches(step.from, step.to) and @level(step.to) < @level(step.from)
+}
+
+// Whether these are different cells at one level, and all that surrounds them is higher.
+spec fn Flow.is_hollow(self, flat: [Cell]) -> Bool {
+  flat.size > 0
+    and (every i in 0..flat.size {
+      every j in 0..i { flat[i] != flat[j] }
+    })
+    and (every cell in flat { @level(cell) == @level(flat[0]) })
+    and every cell in flat {
+      every next in 0..cell_count {
+        if touches(cell, next) { flat.has(next) or @level(next) > @level(cell) }
+      }
+    }
+}
+
 fn Flow.pour(edit self, cell: Cell, litres: Litres) {
-  if grid.is_river(cell) {
-    @drained += litres
-  } else if litres > 0 {
-    @loose[cell] += litres
-    @is_wet[cell] = true
-    @waiting.push(Waiting { cell, level: @level(cell) }, is_higher)
-  }
+  claim @total() == (old self).total() + litres
+
+  if litres == 0 { return }
+  @loose[cell] += litres
+  @is_wet[cell] = true
+  @waiting.push(Waiting { cell, level: @level(cell) }, is_higher)
 }
 
 // The highest water goes first, so that streams have merged before they're followed further.
 fn Flow.settle(edit self) {
+  proved require @is_sound()
+  claim @is_sound() and @total() == (old self).total()
+
   while @waiting.pop(is_higher) is some(next) {
+    invariant @is_sound() and @total() == (old self).total()
+
     if @loose[next.cell] > 0 { @move_on(next.cell) }
   }
 }
@@ -149,6 +239,9 @@ fn Flow.settle(edit self) {
 // Loose water runs downhill if it can. Otherwise it spreads over its flat, and leaves by that
 // flat's outlets or, if there are none, raises it.
 fn Flow.move_on(edit self, cell: Cell) {
+  proved require @is_sound()
+  claim @is_sound() and @total() == (old self).total()
+
   litres = replace(edit @loose[cell], 0)
   downhill = @steps_down(cell)
   if not downhill.is_empty() { return @share_out(downhill, litres) }
@@ -170,6 +263,13 @@ fn Flow.flat_around(self, start: Cell) -> List<Cell> {
 
 // Returns the steps to a cell's lowest neighbors, if they're below it.
 fn Flow.steps_down(self, from: Cell) -> List<Step> {
+  claim every step in result { @goes_down(step) }
+  claim if result.is_empty() {
+    every next in 0..cell_count {
+      if touches(from, next) { @level(next) >= @level(from) }
+    }
+  }
+
   var steps = List<Step>(), lowest = @level(from) - 1
   for direction in Direction.all {
     to = neighbor(from, direction) else continue
@@ -187,14 +287,19 @@ fn Flow.steps_down(self, from: Cell) -> List<Step> {
 // Divides water between steps, as evenly as whole litres allow.
 fn Flow.share_out(edit self, steps: [Step], litres: Litres) {
   require steps.size > 0
+  proved require @is_sound(), every step in steps { @goes_down(step) }
+  claim @is_sound() and @total() == (old self).total() + litres
 
   var left = litres
   for at, step in steps {
+    invariant @is_sound() and @total() + left == (old self).total() + litres
+    invariant left >= 0 and (at < steps.size or left == 0)
+
     share = left.ceil_div(steps.size - at)
     left -= share
     if share > 0 {
       @runs.push(Run { from: step.from, direction: step.direction, to: step.to, litres: share })
-      @pour(step.to, share)
+      if grid.is_river(step.to) { @drained += share } else { @pour(step.to, share) }
     }
   }
 }
@@ -202,13 +307,25 @@ fn Flow.share_out(edit self, steps: [Step], litres: Litres) {
 // Raises a flat that has no outlet, with `added` and the loose water that's on it. It stops at the
 // lowest rim, and what's left then waits its turn again.
 fn Flow.fill(edit self, flat: [Cell], added: Litres) {
-  require flat.size > 0
+  proved require @is_sound(), @is_hollow(flat)
+  claim @is_sound() and @total() == (old self).total() + added
 
   var litres = added
-  for cell in flat { litres += replace(edit @loose[cell], 0) }
+  for cell in flat {
+    invariant litres >= 0 and @total() + litres == (old self).total() + added
+
+    litres += replace(edit @loose[cell], 0)
+  }
 
   rise = @room_to_rise(flat, litres / flat.size)
-  for cell in flat { @depth[cell] += rise }
+  for at, cell in flat {
+    invariant @depth.sum() == (old @depth).sum() + rise * at
+    invariant every c in 0..cell_count {
+      @depth[c] == (old @depth)[c] + if flat[..at].has(c) { rise } else { 0 }
+    }
+
+    @depth[cell] += rise
+  }
 
   left = litres - rise * flat.size
   if rise > 0 { @pour(flat[0], left) } else { @loose[flat[0]] += left }
@@ -216,6 +333,15 @@ fn Flow.fill(edit self, flat: [Cell], added: Litres) {
 
 // Returns how far a flat can rise, up to `most`, before it reaches its lowest rim.
 fn Flow.room_to_rise(self, flat: [Cell], most: Litres) -> Litres {
+  claim result <= most
+  claim every cell in flat {
+    every next in 0..cell_count {
+      if touches(cell, next) and @level(next) > @level(cell) {
+        @level(cell) + result <= @level(next)
+      }
+    }
+  }
+
   var room = most
   for cell in flat {
     for direction in Direction.all {
