@@ -22,6 +22,7 @@ pub type Hillside {
   pub readonly tints: Tints = [no_minerals; cell_count],
   pub readonly planned: List<Work> = [],
 }
+  claim @cores.size == spot_count
 
 pub Hillside is store.Row
 
@@ -48,6 +49,8 @@ pub fn Hillside.work_at(self, spot: Spot) -> Work? {
 }
 
 pub fn Hillside.plan(edit self, work: Work) fails Refusal {
+  claim if succeeds { @planned == old @planned + [work] } else { @planned == old @planned }
+
   if @work_at(work.spot) is not none { fail Refusal.spot_busy }
   if work.tool is :chip and not @cores[work.spot].can_be_chipped() { fail Refusal.too_low }
   @planned.push(work)
@@ -56,6 +59,11 @@ pub fn Hillside.plan(edit self, work: Work) fails Refusal {
 // Yesterday's water leaves its stone, the planned work is done, and then today's water finds its
 // way over the new ground.
 pub fn Hillside.pass_day(edit self, day: Size, flowing: [Color]) {
+  // The water rests on the stone that players see, and the only new water is the springs'.
+  claim every spot, core in @cores { @water.ground[spot] == core.height() }
+  claim @water.supplied == old @water.supplied + litres_per_spring * flowing.size
+  claim every spot, core in @cores { stone.remembers(core, (old @cores)[spot]) }
+
   leave_stone(edit @cores, @water, @tints, day)
   for work in @planned {
     match work.tool {

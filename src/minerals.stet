@@ -68,6 +68,13 @@ const calm_film = 4000
 // Returns how thick a wet cell's water is, in micrometres. A current is thinner the less it carries
 // and the further it falls.
 pub fn thickness(depth: Litres, current: Current?) -> Size {
+  // Water that's running downhill is never thicker than water that stands.
+  claim if current is some(running) and running.fall > 0 {
+    result <= calm_film
+  } else {
+    result >= calm_film + depth
+  }
+
   if current is some(Current { litres, fall, .. }) and fall > 0 {
     return min((litres * 600_000 / fall).isqrt(), calm_film)
   }
@@ -83,10 +90,32 @@ pub fn growth(water_thickness: Size) -> Size {
 
 // Returns the micrometres of each color that a day of this water leaves.
 pub fn sediment(tint: Minerals, water_thickness: Size) -> Minerals {
+  claim every at in 0..color_count {
+    result[at] == growth(water_thickness) * tint[at] / full_strength
+  }
+
   var settled = no_minerals
   for at, strength in tint {
     settled[at] = growth(water_thickness) * strength / full_strength
   }
 
   settled
+}
+
+// **Water leaves the most stone where it runs thin.**
+pub proof fn thinner_water_leaves_no_less(tint: Minerals, thin: Size, thick: Size, color: Color) {
+  require thin <= thick
+  claim sediment(tint, thin)[Int(color)] >= sediment(tint, thick)[Int(color)]
+
+  prove thin * thin <= thick * thick
+  prove growth(thin) >= growth(thick)
+}
+
+pub proof fn only_its_own_water_leaves_a_color(
+  tint: Minerals,
+  water_thickness: Size,
+  color: Color,
+) {
+  require tint[Int(color)] == 0
+  claim sediment(tint, water_thickness)[Int(color)] == 0
 }

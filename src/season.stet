@@ -18,6 +18,8 @@ pub type Season {
   pub readonly players: List<Player> = [],
   pub readonly previous_result: List<Standing> = [],
 }
+  // No two players share a spring.
+  claim every seat, player in @players { Int(player.color) == seat }
 
 pub Season is store.Row
 
@@ -45,6 +47,30 @@ pub fn Season.join(edit self, name: Name, key: KeyHash) -> Player fails Refusal 
 
 // Plans a move for the player with this key, and returns the effort that they have left.
 pub fn Season.make_move(edit self, key: KeyHash, tool: Tool, spot: Spot) -> Effort fails Refusal {
+  // **A move costs its maker one effort, and costs nobody else anything.**
+  claim if succeeds {
+    @players.size == (old @players).size and any mover, payer in old @players {
+      payer.key == key
+        and @hillside.planned == old @hillside.planned + [Work { by: payer.color, tool, spot }]
+        and every seat, player in old @players {
+          @players[seat].effort == player.effort - if seat == mover { 1 } else { 0 }
+        }
+    }
+  }
+
+  claim if fails {
+    @players == old @players and @hillside.planned == old @hillside.planned
+  }
+
+  // A player who has effort can always lay a twig on a free spot, until the season ends.
+  claim if tool is :twig
+      and old @day < last_day
+      and (old self).player_with(key) is some(player)
+      and player.effort > 0
+      and (old @hillside.planned).all(work => work.spot != spot) {
+    succeeds
+  }
+
   seat = @players.find_where(player => player.key == key) else fail Refusal.not_playing
   if @is_over() { fail Refusal.season_over }
   if @players[seat].effort == 0 { fail Refusal.no_effort }
@@ -66,6 +92,16 @@ pub fn Season.is_over(self) -> Bool { @day >= last_day }
 pub fn Season.days_until_next(self) -> Int { last_day + rest_days - @day }
 
 pub fn Season.pass_day(edit self) {
+  // Within a season, time takes no player's spring or effort, and gives at most one effort a day.
+  claim if @number == old @number {
+    @players.size == (old @players).size and every seat, player in old @players {
+      @players[seat].key == player.key
+        and player.effort <= @players[seat].effort <= player.effort + 1
+    }
+  }
+
+  claim if old @day < last_day { @number == old @number }
+
   if not @has_begun() { return }
   @day += 1
   if @day <= last_day {

@@ -31,8 +31,23 @@ pub type Core {
   pub readonly layers: List<Layer> = [],       // From the oldest to the newest.
   pub readonly crust: Minerals = no_minerals,  // What has settled but hasn't set.
 }
+  // **A core never forgets a past owner.**
+  claim every method { remembers(self, old self) }
 
 pub Core is store.Row
+
+// Whether `now` still lists every layer that `before` did, with its supplier and its first day.
+pub spec fn remembers(now: Core, before: Core) -> Bool {
+  now.layers.size >= before.layers.size and every at, layer in before.layers {
+    now.layers[at].material == layer.material
+      and now.layers[at].first_day == layer.first_day
+      and now.layers[at].laid >= layer.laid
+  }
+}
+
+spec fn has_stone(layers: [Layer]) -> Bool {
+  layers.any(layer => layer.material is :stone(_) and layer.left > 0)
+}
 
 pub fn Core.new(bedrock: Int) -> Core { Core { bedrock } }
 
@@ -40,6 +55,14 @@ pub fn Core.height(self) -> Int { @bedrock + @layers.sum(layer => layer.left) }
 
 // A spot belongs to whoever supplied its top layer of stone. Twigs don't count.
 pub fn Core.owner(self) -> Color? {
+  // **Territory belongs to whoever supplied the top layer of stone.**
+  claim (result is not none) == has_stone(@layers)
+  claim if result is some(owner) {
+    any at, layer in @layers {
+      layer.material == :stone(owner) and layer.left > 0 and not has_stone(@layers[at + 1..])
+    }
+  }
+
   for layer in reverse @layers {
     if layer.stain() is some(color) { return color }
   }
@@ -54,6 +77,11 @@ pub fn Core.has_bare_twig(self) -> Bool {
 
 // Returns the color with the most minerals. A tie goes to `holder`, or else to the earlier color.
 pub fn main_supplier(minerals: Minerals, holder: Color?) -> Color {
+  claim every color in Color.all { minerals[Int(color)] <= minerals[Int(result)] }
+  claim if holder is some(color) and minerals[Int(color)] == minerals[Int(result)] {
+    result == color
+  }
+
   var best = holder else Color.rust
   for color in Color.all {
     if minerals[Int(color)] > minerals[Int(best)] { best = color }
@@ -64,6 +92,18 @@ pub fn main_supplier(minerals: Minerals, holder: Color?) -> Color {
 
 // Adds a day's minerals to the crust, and sets it as stone if there's enough.
 pub fn Core.deposit(edit self, minerals: Minerals, day: Size) {
+  // Nobody takes a spot without supplying the most of its new stone.
+  claim if (old @crust).sum() + minerals.sum() < crust_per_step {
+    @layers == old @layers and @bedrock == old @bedrock
+  } else {
+    @height() == old @height() + stone_step
+      and @owner() is some(owner)
+      and every color in Color.all {
+        (old @crust)[Int(color)] + minerals[Int(color)]
+          <= (old @crust)[Int(owner)] + minerals[Int(owner)]
+      }
+  }
+
   for at, amount in minerals { @crust[at] += amount }
   total = @crust.sum()
   if total < crust_per_step { return }
@@ -84,6 +124,8 @@ fn Core.add_stone(edit self, color: Color, day: Size) {
 
 // The twig buries the loose crust, so the stone that covers it starts afresh.
 pub fn Core.lay_twig(edit self, by: Color, day: Size) {
+  claim @height() == old @height() + twig_height and @owner() == old @owner()
+
   @crust = no_minerals
   @layers.push(Layer(:twig(by), day, twig_height))
 }
@@ -93,9 +135,15 @@ pub fn Core.can_be_chipped(self) -> Bool { @height() > notch_depth }
 
 // Cuts a notch from the top, through stone and twigs alike, and then into the bedrock.
 pub fn Core.chip(edit self) {
+  claim @height() == old @height() - notch_depth
+
   @crust = no_minerals
   var to_cut = notch_depth
   for at in reverse 0..@layers.size {
+    invariant @layers.size == (old @layers).size and 0 <= to_cut
+    invariant @layers.sum(layer => layer.left) - to_cut
+      == (old @layers).sum(layer => layer.left) - notch_depth
+
     cut = min(to_cut, @layers[at].left)
     @layers[at].left -= cut
     to_cut -= cut
