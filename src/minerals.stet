@@ -108,7 +108,6 @@ pub proof fn thinner_water_leaves_no_less(tint: Minerals, thin: Size, thick: Siz
   claim sediment(tint, thin)[Int(color)] >= sediment(tint, thick)[Int(color)]
 
   prove thin * thin <= thick * thick
-  prove growth(thin) >= growth(thick)
 }
 
 pub proof fn only_its_own_water_leaves_a_color(

@@ -140,7 +140,6 @@ pub fn Core.chip(edit self) {
   @crust = no_minerals
   var to_cut = notch_depth
   for at in reverse 0..@layers.size {
-    invariant @layers.size == (old @layers).size and 0 <= to_cut
     invariant @layers.sum(layer => layer.left) - to_cut
       == (old @layers).sum(layer => layer.left) - notch_depth
 

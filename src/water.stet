@@ -97,7 +97,6 @@ pub fn Water.next_day(self, ground: Heights, sources: [Source]) -> Water {
 
   var flow = Flow { ground }, supplied = @supplied, evaporated = @evaporated
   for cell in 0..cell_count {
-    invariant flow.ground == ground and flow.is_sound()
     invariant flow.total() + evaporated == @evaporated + @depth[..cell].sum() + @swell[..cell].sum()
     invariant evaporated == @evaporated + @evaporation_below(cell)
 
@@ -107,7 +106,6 @@ pub fn Water.next_day(self, ground: Heights, sources: [Source]) -> Water {
   }
 
   for at, source in sources {
-    invariant flow.ground == ground and flow.is_sound()
     invariant supplied == @supplied + sources[..at].sum(each => each.litres)
     invariant flow.total() + evaporated + @drained == supplied
 
@@ -230,8 +228,6 @@ fn Flow.settle(edit self) {
   claim @is_sound() and @total() == (old self).total()
 
   while @waiting.pop(is_higher) is some(next) {
-    invariant @is_sound() and @total() == (old self).total()
-
     if @loose[next.cell] > 0 { @move_on(next.cell) }
   }
 }
