@@ -245,3 +245,17 @@ test "a watcher who stops reading holds nobody up" {
     expect send("ann", "score").starts_with("Season 1, day 20 of")
   })
 }
+
+test "whatever fails, a join that got a reply and took a spring can be resumed" {
+  with_server(() => {
+    _ = send("ann", "help")
+    reply = simulate(() => send("ann", "join ann"))
+
+    has_spring = send("guest", "score").contains("rust ann")
+    expect has_spring or not reply.starts_with("Welcome")
+    was_answered = reply != "" and reply != "Sorry, the server is stopping. Goodbye."
+    if has_spring and was_answered {
+      expect send("later", "resume {key_in(reply)}").starts_with("Welcome, ann.")
+    }
+  })
+}

@@ -131,7 +131,17 @@ fn Session.join(edit self, name: Name) -> Text {
   if @player() is not none { fail Refusal.already_playing }
   key = codec.hex(Random.bytes(16))
   hash = players.hash_key(key)
-  player = database.change(rules.no_caller(), (state, _) => state.season.join(name, hash))
+  player = database.change(
+    rules.no_caller(),
+    (state, _) => state.season.join(name, hash),
+  ) catch error.Error(failure) {
+    if failure.had_no_effect() { fail failure }
+
+    // The spring may be theirs after all, and without the key nobody could ever tend it.
+    Log.line("a join may not have been saved: {failure}")
+    return "Sorry, the server can't tell whether that was saved. To find out, try: resume {key}"
+  }
+
   @key = hash
   "{welcome(player)}\nKeep this line, which is the only way back to it: resume {key}"
 }
