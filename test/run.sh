@@ -9,9 +9,9 @@ receive() {
   while IFS= read -r -t 10 line <&3 && [ -n "$line" ]; do reply+="$line"$'\n'; done
 }
 
-# Starts the server with these extra flags, and connects to it as file descriptor 3.
+# Starts the server with days so long that none passes, and connects to it as file descriptor 3.
 start_server() {
-  "$PROGRAM" --listen "127.0.0.1:$PORT" --data data "$@" &
+  "$PROGRAM" --listen "127.0.0.1:$PORT" --data data --day 24h &
   pid=$!
   for _ in $(seq 100); do
     (exec 3<> "/dev/tcp/127.0.0.1/$PORT") 2> /dev/null && break
@@ -32,11 +32,13 @@ expect_reply() {
 start_server
 expect_reply 'join ann' 'You tend the rust spring'
 key=$(echo "$reply" | sed -n 's/.*resume //p')
+expect_reply 'twig a1' 'You have 3 effort left.'
 
 kill -9 "$pid"
 wait "$pid" 2> /dev/null || true
 start_server
 expect_reply "resume $key" 'Welcome, ann.'
+expect_reply 'map' ' 1 . t. '
 
 kill "$pid"
 wait "$pid" || { echo "the server didn't exit cleanly on SIGTERM"; exit 1; }
