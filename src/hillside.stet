@@ -19,7 +19,7 @@ pub data Work { by: Color, tool: Tool, spot: Spot }
 pub type Hillside {
   pub readonly cores: List<Core>,  // One for each spot.
   pub readonly water: Water,
-  pub readonly tints: Tints = [no_minerals; cell_count],
+  pub readonly tints: Tints = minerals.no_tints(),
   pub readonly planned: List<Work> = [],
 }
   claim @cores.size == spot_count

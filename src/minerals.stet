@@ -6,7 +6,9 @@ import ./water { Current, Litres, Water }
 // ## Tints
 
 // A cell's tint is the strength of each color in its water. It's full at the spring.
-pub type Tints = [Minerals; cell_count]
+pub type Tints = List<Minerals> where it.size == cell_count
+
+pub fn no_tints() -> Tints { List.filled(cell_count, no_minerals) }
 
 pub const full_strength = 10_000
 
@@ -34,7 +36,7 @@ fn Blend.tint(self) -> Minerals {
 pub fn mix(before: Water, old_tints: Tints, springs: [Spring], after: Water) -> Tints {
   inflows =
     after.runs.filter(run => after.level(run.from) > after.level(run.to)).group_by(run => run.to)
-  var tints = [no_minerals; cell_count]
+  var tints = no_tints()
   for body in after.bodies() {
     var blend = Blend {}
     for cell in body {

@@ -14,7 +14,7 @@ fn gully() -> Heights {
   ground
 }
 
-type Scene { water: Water, tints: Tints = [no_minerals; cell_count] }
+type Scene { water: Water, tints: Tints = no_tints() }
 
 fn Scene.pass_day(edit self, springs: [Spring]) {
   sources = springs.map(spring => Source { spot: spring.spot, litres: spring.litres })
