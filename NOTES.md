@@ -16,3 +16,31 @@ SPEC.md is a short brief. These are the larger things that it leaves open, and w
 5. Thinner water never leaves less stone than thicker water with the same minerals.
 6. Only I can spend my effort, and nobody gets a move without paying for it.
 7. Once the server has confirmed my spring or my move, a crash doesn't lose it.
+
+## Other rules that a player would notice
+### Water
+- A spot is a square metre, so a litre is a millimetre of depth. The sides and the top are walls, and the river runs below row 20.
+- Neighbors or rims that tie for lowest share the water evenly.
+- Water that's too little to raise a whole pool by a millimetre counts as stored, but doesn't show as depth.
+- Running water crosses the whole hillside in a day, and doesn't evaporate.
+- A spring that nobody has taken is dry. One that's under a pool still flows.
+- All of a pool has the same mix of colors, and so do streams that touch at one level.
+- Minerals fade by 1% for each step down and each day in a pool, so the fresher of two equal streams supplies more.
+
+### Stone
+- Stone sets 4 mm at a time. If colors tie for the most of it, the spot's owner keeps it if they're among them, and otherwise whoever joined first takes it.
+- A twig or a notch clears the crust that hadn't yet set there.
+- A notch cuts twigs and bedrock as it does stone, but is refused if it would reach the river's level.
+
+### Moves and seasons
+- A move can be made anywhere, everyone sees it on the map before dawn, and it can't be taken back. A spot takes one move a day, and the first to ask gets it.
+- Springs are given out from the middle: rust, jade, gold, blue, plum, teal. A player can join on any day before the last.
+- Days pass only while the server runs, and only once somebody has joined. A day that can't be saved doesn't happen.
+- Players who tie for the most spots share the win. The finished hillside is on show for 15 days, and after that only its standings are kept, for one season.
+- Each season's number decides its hillside, so season 1 is the same on every server.
+
+### Connections
+- A name is 1 to 16 ASCII letters or digits. Commands, spots and names ignore case.
+- A key lasts for one season, and works on several connections at once. A lost one can't be replaced, even if the connection broke before it arrived.
+- A connection is closed after a wrong key, a line of over 256 bytes, or a first line that isn't a command.
+- A guest who isn't watching is disconnected after 30 silent minutes. A watcher who falls behind skips to the latest map, and any client that reads nothing of what it's sent for a minute is dropped.

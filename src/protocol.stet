@@ -28,7 +28,7 @@ pub const help = """
   Your spring's water stains stone your color, and whoever has the most spots
   after {season.last_day} days wins. Water fills hollows and spills at the lowest rim. It leaves
   the most stone where it runs thin, so it slowly dams its own route. Steer it
-  with twigs and notches, which cost one effort each and are made at the next dawn.
+  with twigs and notches, which cost one effort each and are made at dawn.
     join NAME     take a free spring, and get its key
     resume KEY    come back to your spring
     twig SPOT     lay a twig, which raises a spot such as K7 by {stone.twig_height} mm
