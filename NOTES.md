@@ -3,7 +3,7 @@
 ## Open questions about the spec
 SPEC.md is a short brief. These are the larger things that it leaves open, and what was decided.
 
-- **Does a game end?** Here it does. A season lasts 720 days, the most territory wins, and then a new hillside opens with every spring free.
+- **Does a game end?** Here it does. A season lasts 360 days, the most territory wins, and then a new hillside opens with every spring free.
 - **Who supplied a layer that came from mixed water?** Whoever gave the most of its minerals.
 - **Does chipping erase the past?** It uncovers older stone, which can change the owner. But a core sample still lists what was chipped away.
 - **Who may join?** Anyone who can reach the server, until its six springs are taken. Nothing stops one person from taking several.
