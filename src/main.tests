@@ -187,6 +187,18 @@ test "anyone can look at a spot and take its core" {
   })
 }
 
+test "each player's twig is laid in their own name" {
+  with_server(() => {
+    names = ["ann", "bo", "cy", "di", "ed", "flo"]
+    for name in names { _ = join(name) }
+    for seat, name in reverse names { _ = send(name, "twig a{seat + 1}") }
+    wait(1m)
+    for seat, name in names {
+      expect send("guest", "core a{seat + 1}").lines()[1] == "   20 mm  twig from {name}, day 1"
+    }
+  })
+}
+
 test "after a season, every spring is free and old keys open nothing" {
   scenarios.run(main, settings: ["--listen", "127.0.0.1:8090", "--day", "1s"], () => {
     key = join("ann")

@@ -36,3 +36,74 @@ test "a colored map has the same signs, and each row ends its colors" {
 
   expect colored.contains("48;5;{Color.rust.dry_shade}mR")
 }
+
+test "an arrow points to the neighbor that got the most of a spot's water" {
+  var hill = Hillside(each(1..3)), arrows = Set<Text>()
+  for day in 1..=360 {
+    hill.pass_day(day, Color.all)
+    if day % 5 != 0 { continue }
+    map = draw(hill, :plain)
+    for spot in 0..grid.spot_count {
+      if hill.water.depth[spot] > 0 { continue }
+      sign = signs_at(map, spot)[1..2]
+      runs = hill.water.runs.filter(run => run.from == spot)
+      if runs.is_empty() {
+        expect sign == if hill.water.is_wet[spot] { "~" } else { " " }
+        continue
+      }
+
+      arrows.add(sign)
+      pointed_at = spot + match sign {
+        "<" => -1
+        ">" => 1
+        "^" => -width
+        "v" => width
+        else => panic("{grid.name(spot)} has running water, but shows `{sign}`")
+      }
+
+      for run in runs {
+        expect litres_to(pointed_at, runs) >= litres_to(run.to, runs)
+      }
+    }
+  }
+
+  expect arrows.size == 4  // It takes most of a season to be sure of a stream that runs north.
+}
+
+fn litres_to(cell: Int, runs: [water.Run]) -> Int {
+  runs.filter(run => run.to == cell).sum(run => run.litres)
+}
+
+test "a pool's depth is rounded up to a centimetre, and shows as + beyond nine" {
+  // Rust's spring fills a deep shaft, which then dries by a millimetre a day.
+  var hill = Hillside(1)
+  shaft = Color.rust.spring
+  for day in 1..=7 {
+    hill.plan(hillside.Work { by: :rust, tool: :chip, spot: shaft })
+    hill.pass_day(day, [:rust])
+  }
+
+  var signs = Map<Int, Text>()
+  for day in 8..150 {
+    hill.pass_day(day, [])
+    signs[hill.water.depth[shaft]] = signs_at(draw(hill, :plain), shaft)[1..2]
+  }
+
+  depths = [0, 1, 10, 11, 80, 81, 90, 91, 100, 101, 120]
+  expect depths.map(depth => signs[depth]).join("") == " 112899++++"
+}
+
+test "a move's mark shows until dawn, even on a spring, and a spring's hides a twig's" {
+  var hill = Hillside(1)
+  hill.plan(hillside.Work { by: :jade, tool: :twig, spot: 0 })
+  hill.plan(hillside.Work { by: :jade, tool: :chip, spot: 1 })
+  hill.plan(hillside.Work { by: :jade, tool: :twig, spot: 2 })
+  expect top_marks(hill) == "tct   *   *   *   *   *  "
+  hill.pass_day(1, [])
+  expect top_marks(hill) == "# *   *   *   *   *   *  "
+}
+
+fn top_marks(hill: Hillside) -> Text {
+  map = draw(hill, :plain)
+  List.filled_by(width, spot => "{signs_at(map, spot)[2..]}").join("")
+}
