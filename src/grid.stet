@@ -29,6 +29,10 @@ pub spec fn touches(a: Int, b: Int) -> Bool {
     or (a == b + 1 and a % width != 0)
 }
 
+pub spec fn is_path(cells: [Cell]) -> Bool {
+  cells.size > 0 and every at in 1..cells.size { touches(cells[at - 1], cells[at]) }
+}
+
 pub proof fn neighbors_are_all_that_touch(a: Cell, b: Cell) {
   claim touches(a, b) == Direction.all.any(direction => neighbor(a, direction) == b)
 }

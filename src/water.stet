@@ -69,12 +69,27 @@ pub proof fn joined_pools_share_one_level(water: Water, a: Cell, b: Cell) {
   claim water.level(a) == water.level(b)
 }
 
-// If water ran out of a pool onto its rim, the pool stands exactly that high, and no other cell
-// beside it is lower.
-pub proof fn a_pool_spills_only_at_its_lowest_outlet(water: Water, run: Run, other: Cell) {
-  require water.runs.has(run), water.depth[run.from] > 0, water.depth[run.to] == 0
-  claim water.level(run.from) == water.ground[run.to]
-  claim if touches(run.from, other) { water.level(other) >= water.ground[run.to] }
+// Whether a run fell away from the level of the pool that covers `pooled`. A spill is recorded from
+// the rim that it crosses, so it doesn't start at a cell that has any depth.
+fn Water.is_spill(self, run: Run, pooled: Cell) -> Bool {
+  @runs.has(run)
+    and @depth[pooled] > 0
+    and @level(pooled) == @level(run.from)
+    and @level(run.from) > @level(run.to)
+}
+
+// A pool that spills stands exactly as high as the rim that it crosses. Every other way from the
+// pool to somewhere lower, however long, is over ground that's at least as high.
+pub proof fn a_pool_spills_only_at_its_lowest_outlet(water: Water, spill: Run, way: [Cell]) {
+  require grid.is_path(way), water.is_spill(spill, way[0])
+  claim water.level(way[0]) == water.ground[spill.from]
+  claim if way.any(cell => water.level(cell) < water.level(way[0])) {
+    way.any(cell => water.ground[cell] >= water.ground[spill.from])
+  }
+
+  if way.all(cell => water.ground[cell] < water.ground[spill.from]) {
+    prove every at in 0..way.size { water.level(way[at]) == water.level(way[0]) }
+  }
 }
 
 pub Water is store.Row

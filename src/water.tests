@@ -119,6 +119,19 @@ test "a downpour fills every hollow exactly to its lowest outlet" (
   expect water.swell.sum() == 0
 }
 
+// The proof about spills would say nothing if real ones didn't meet its condition.
+test "each spillway has a spill of the kind that's proved" {
+  var rng = random.new(each(1..6))
+  ground = rough_ground(edit rng, 20, 5)
+  water = Water(ground).next_day(ground, List.filled_by(width, spot => Source { spot, litres: 60 }))
+  expect water.spillways().size >= 10
+  for rim in water.spillways() {
+    pool = grid.region(rim, cell => water.level(cell) == water.level(rim))
+    pooled = pool.first_where(cell => water.depth[cell] > 0) else panic("a spillway has a pool")
+    expect water.runs.any(run => run.from == rim and water.is_spill(run, pooled))
+  }
+}
+
 test "on shifting ground, all water is counted and comes to rest" (
   seed: u32,
   roughness: Roughness,
