@@ -33,6 +33,27 @@ pub spec fn is_path(cells: [Cell]) -> Bool {
   cells.size > 0 and every at in 1..cells.size { touches(cells[at - 1], cells[at]) }
 }
 
+// Whether each cell after the first touches an earlier one.
+pub spec fn is_connected(cells: [Cell]) -> Bool {
+  every at in 1..cells.size {
+    any earlier in 0..at { touches(cells[earlier], cells[at]) }
+  }
+}
+
+// If an area's edge doesn't pass between any of some connected cells, it has all of them or none.
+pub proof fn all_or_none(cells: [Cell], area: [Cell]) {
+  require is_connected(cells)
+  require every a in cells {
+    every b in cells {
+      if touches(a, b) { area.has(a) == area.has(b) }
+    }
+  }
+
+  claim every cell in cells { area.has(cell) == area.has(cells[0]) }
+
+  if cells.size > 1 { all_or_none(cells[..cells.size - 1], area) }
+}
+
 pub proof fn neighbors_are_all_that_touch(a: Cell, b: Cell) {
   claim touches(a, b) == Direction.all.any(direction => neighbor(a, direction) == b)
 }
@@ -51,7 +72,7 @@ pub fn neighbor(cell: Cell, direction: Direction) -> Cell? {
 
 // Returns `start` and every cell that can be reached from it through cells that belong.
 pub fn region(start: Cell, belongs: pure fn(Cell) -> Bool) -> List<Cell> {
-  claim result.size > 0 and result[0] == start
+  claim result.size > 0 and result[0] == start and is_connected(result)
   claim every cell in result { cell == start or belongs(cell) }
   claim every i in 0..result.size {
     every j in 0..i { result[i] != result[j] }
@@ -68,6 +89,7 @@ pub fn region(start: Cell, belongs: pure fn(Cell) -> Bool) -> List<Cell> {
   while searched < found.size {
     invariant 0 <= searched <= found.size and found.size > 0 and found[0] == start
     invariant every c in 0..cell_count { is_found[c] == found.has(c) }
+    invariant is_connected(found)
     invariant every c in found { c == start or belongs(c) }
     invariant every i in 0..found.size {
       every j in 0..i { found[i] != found[j] }

@@ -3,6 +3,8 @@
 //
 // Each day all the water is lifted and poured back where it was, onto that day's ground, along with
 // what the springs give. So there's no special case for pools that join, split or are breached.
+part proofs/water
+
 import server/store
 import ./grid { Cell, Direction, Spot, cell_count, neighbor, touches }
 
@@ -59,6 +61,67 @@ spec fn into_river(runs: [Run]) -> Int {
   runs.sum(run => if run.to >= grid.spot_count { run.litres } else { 0 })
 }
 
+// An area is whole if it has all of each body of water, or none. A pool with its spillways is one.
+spec fn splits_no_body(
+  area: [Cell],
+  ground: Heights,
+  depth: Depths,
+  is_wet: [Bool; cell_count],
+) -> Bool {
+  every a in 0..cell_count {
+    every b in 0..cell_count {
+      if touches(a, b)
+          and is_wet[a]
+          and is_wet[b]
+          and ground[a] + depth[a] == ground[b] + depth[b] {
+        area.has(a) == area.has(b)
+      }
+    }
+  }
+}
+
+pub spec fn Water.is_whole(self, area: [Cell]) -> Bool {
+  splits_no_body(area, @ground, @depth, @is_wet)
+}
+
+spec fn within(area: [Cell], litres: Depths) -> Int {
+  opaque
+  range_list(0, cell_count).sum(cell => share_of(area, litres, cell))
+}
+
+spec fn share_of(area: [Cell], litres: Depths, cell: Int) -> Int {
+  if 0 <= cell < cell_count and area.has(cell) { litres[cell] } else { 0 }
+}
+
+// What ran into an area, less what ran out of it. The river keeps nothing.
+spec fn net_inflow(area: [Cell], runs: [Run]) -> Int {
+  runs.sum(
+    run => (if area.has(run.to) and run.to < grid.spot_count { run.litres } else { 0 })
+      - if area.has(run.from) { run.litres } else { 0 }
+  )
+}
+
+// Whether an area is on the hillside, and each step out of it is onto ground above its water.
+spec fn Water.is_below_its_rim(self, area: [Cell]) -> Bool {
+  every cell in area {
+    cell < grid.spot_count and every rim in 0..cell_count {
+      if touches(cell, rim) and not area.has(rim) { @ground[cell] + @depth[cell] < @ground[rim] }
+    }
+  }
+}
+
+spec fn Water.held_in(self, area: [Cell]) -> Int { within(area, @depth) + within(area, @swell) }
+
+// What a day's evaporation leaves in the cells of an area that are numbered below `end`.
+spec fn Water.kept_below(self, end: Int, area: [Cell]) -> Int {
+  range_list(0, end)
+    .sum(cell => max(share_of(area, @depth, cell) + share_of(area, @swell, cell) - evaporation, 0))
+}
+
+spec fn given_to(area: [Cell], sources: [Source]) -> Int {
+  sources.sum(source => if area.has(source.spot) { source.litres } else { 0 })
+}
+
 spec fn Water.evaporation_below(self, end: Int) -> Int {
   range_list(0, end)
     .sum(cell => min((@depth.get(cell) else 0) + (@swell.get(cell) else 0), evaporation))
@@ -110,10 +173,29 @@ pub fn Water.next_day(self, ground: Heights, sources: [Source]) -> Water {
   claim result.evaporated == @evaporated + @evaporation_below(cell_count)
   claim result.drained == @drained + into_river(result.runs)
 
+  // **Each pool, stream and dry spot has all its own water accounted for.** It holds what the sun
+  // left it, plus what its springs gave and what ran in, less what ran out.
+  claim every area: List<Cell> {
+    if result.is_whole(area) {
+      result.held_in(area)
+        == @kept_below(cell_count, area) + given_to(area, sources) + net_inflow(area, result.runs)
+    }
+  }
+
+  // **A hollow that's below its rim doesn't leak,** whatever the runs say.
+  claim every area: List<Cell> {
+    if result.is_below_its_rim(area) {
+      result.held_in(area) >= @kept_below(cell_count, area) + given_to(area, sources)
+    }
+  } by {
+    nothing_runs_over_a_higher_rim(result, area)
+  }
+
   var flow = Flow { ground }, supplied = @supplied, evaporated = @evaporated
   for cell in 0..cell_count {
     invariant flow.total() + evaporated == @evaporated + @depth[..cell].sum() + @swell[..cell].sum()
     invariant evaporated == @evaporated + @evaporation_below(cell)
+    invariant every area: List<Cell> { flow.account(area) == @kept_below(cell, area) }
 
     lost = min(@held_at(cell), evaporation)
     evaporated += lost
@@ -123,6 +205,9 @@ pub fn Water.next_day(self, ground: Heights, sources: [Source]) -> Water {
   for at, source in sources {
     invariant supplied == @supplied + sources[..at].sum(each => each.litres)
     invariant flow.total() + evaporated + @drained == supplied
+    invariant every area: List<Cell> {
+      flow.account(area) == @kept_below(cell_count, area) + given_to(area, sources[..at])
+    }
 
     supplied += source.litres
     flow.pour(source.spot, source.litres)
@@ -232,17 +317,49 @@ fn Flow.pour(edit self, cell: Cell, litres: Litres) {
   claim @total() == (old self).total() + litres
 
   if litres == 0 { return }
-  @loose[cell] += litres
+  @put_down(cell, litres)
   @is_wet[cell] = true
   @waiting.push(Waiting { cell, level: @level(cell) }, is_higher)
+}
+
+// Adds to a cell's loose water, without giving it a turn to move.
+fn Flow.put_down(edit self, cell: Cell, litres: Litres) {
+  claim every area: List<Cell> {
+    @account(area) == (old self).account(area) + if area.has(cell) { litres } else { 0 }
+  } by {
+    one_cell_changed(old @loose, @loose, cell)
+  }
+
+  @loose[cell] += litres
+}
+
+// Takes up a cell's loose water.
+fn Flow.lift(edit self, cell: Cell) -> Litres {
+  claim every area: List<Cell> {
+    @account(area) == (old self).account(area) - if area.has(cell) { result } else { 0 }
+  } by {
+    one_cell_changed(old @loose, @loose, cell)
+  }
+
+  replace(edit @loose[cell], 0)
 }
 
 // The highest water goes first, so that streams have merged before they're followed further.
 fn Flow.settle(edit self) {
   proved require @is_sound()
   claim @is_sound() and @total() == (old self).total()
+  claim @keeps_bodies_of(old self)
+  claim every area: List<Cell> {
+    if @is_whole(area) { @account(area) == (old self).account(area) }
+  }
 
   while @waiting.pop(is_higher) is some(next) {
+    invariant @is_sound() and @total() == (old self).total()
+    invariant @keeps_bodies_of(old self)
+    invariant every area: List<Cell> {
+      if @is_whole(area) { @account(area) == (old self).account(area) }
+    }
+
     if @loose[next.cell] > 0 { @move_on(next.cell) }
   }
 }
@@ -252,13 +369,25 @@ fn Flow.settle(edit self) {
 fn Flow.move_on(edit self, cell: Cell) {
   proved require @is_sound()
   claim @is_sound() and @total() == (old self).total()
+  claim @keeps_bodies_of(old self)
+  claim every area: List<Cell> {
+    if @is_whole(area) { @account(area) == (old self).account(area) }
+  }
 
-  litres = replace(edit @loose[cell], 0)
+  litres = @lift(cell)
   downhill = @steps_down(cell)
   if not downhill.is_empty() { return @share_out(downhill, litres) }
 
   flat = @flat_around(cell)
   for member in flat { @is_wet[member] = true }
+  prove every member in flat { @is_wet[member] }
+  prove every area: List<Cell> {
+    if @is_whole(area) {
+      every member in flat { area.has(member) == area.has(cell) }
+    }
+  } by {
+    grid.all_or_none(flat, area)
+  }
 
   outlets = flat.flat_map(member => @steps_down(member))
   if not outlets.is_empty() { return @share_out(outlets, litres) }
@@ -274,7 +403,7 @@ fn Flow.flat_around(self, start: Cell) -> List<Cell> {
 
 // Returns the steps to a cell's lowest neighbors, if they're below it.
 fn Flow.steps_down(self, from: Cell) -> List<Step> {
-  claim every step in result { @goes_down(step) }
+  claim every step in result { step.from == from and @goes_down(step) }
   claim if result.is_empty() {
     every next in 0..cell_count {
       if touches(from, next) { @level(next) >= @level(from) }
@@ -300,11 +429,24 @@ fn Flow.share_out(edit self, steps: [Step], litres: Litres) {
   require steps.size > 0
   proved require @is_sound(), every step in steps { @goes_down(step) }
   claim @is_sound() and @total() == (old self).total() + litres
+  claim @keeps_bodies_of(old self)
+  claim every area: List<Cell> {
+    if every step in steps { area.has(step.from) == area.has(steps[0].from) } {
+      @account(area) == (old self).account(area) + if area.has(steps[0].from) { litres } else { 0 }
+    }
+  }
 
   var left = litres
   for at, step in steps {
     invariant @is_sound() and @total() + left == (old self).total() + litres
     invariant left >= 0 and (at < steps.size or left == 0)
+    invariant @keeps_bodies_of(old self)
+    invariant every area: List<Cell> {
+      if every each in steps { area.has(each.from) == area.has(steps[0].from) } {
+        @account(area)
+          == (old self).account(area) + if area.has(steps[0].from) { litres - left } else { 0 }
+      }
+    }
 
     share = left.ceil_div(steps.size - at)
     left -= share
@@ -320,12 +462,24 @@ fn Flow.share_out(edit self, steps: [Step], litres: Litres) {
 fn Flow.fill(edit self, flat: [Cell], added: Litres) {
   proved require @is_sound(), @is_hollow(flat)
   claim @is_sound() and @total() == (old self).total() + added
+  claim @keeps_bodies_of(old self)
+  claim every area: List<Cell> {
+    if every cell in flat { area.has(cell) == area.has(flat[0]) } {
+      @account(area) == (old self).account(area) + if area.has(flat[0]) { added } else { 0 }
+    }
+  }
 
   var litres = added
   for cell in flat {
     invariant litres >= 0 and @total() + litres == (old self).total() + added
+    invariant every area: List<Cell> {
+      if every c in flat { area.has(c) == area.has(flat[0]) } {
+        @account(area)
+          == (old self).account(area) + if area.has(flat[0]) { added - litres } else { 0 }
+      }
+    }
 
-    litres += replace(edit @loose[cell], 0)
+    litres += @lift(cell)
   }
 
   rise = @room_to_rise(flat, litres / flat.size)
@@ -335,11 +489,20 @@ fn Flow.fill(edit self, flat: [Cell], added: Litres) {
       @depth[c] == (old @depth)[c] + if flat[..at].has(c) { rise } else { 0 }
     }
 
+    invariant every area: List<Cell> {
+      if every c in flat { area.has(c) == area.has(flat[0]) } {
+        within(area, @depth)
+          == within(area, old @depth) + if area.has(flat[0]) { rise * at } else { 0 }
+      }
+    }
+
+    spec before = @depth
     @depth[cell] += rise
+    proof one_cell_changed(before, @depth, cell)
   }
 
   left = litres - rise * flat.size
-  if rise > 0 { @pour(flat[0], left) } else { @loose[flat[0]] += left }
+  if rise > 0 { @pour(flat[0], left) } else { @put_down(flat[0], left) }
 }
 
 // Returns how far a flat can rise, up to `most`, before it reaches its lowest rim.
