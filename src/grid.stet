@@ -72,6 +72,7 @@ pub fn neighbor(cell: Cell, direction: Direction) -> Cell? {
 
 // Returns `start` and every cell that can be reached from it through cells that belong.
 pub fn region(start: Cell, belongs: pure fn(Cell) -> Bool) -> List<Cell> {
+  claim terminates
   claim result.size > 0 and result[0] == start and is_connected(result)
   claim every cell in result { cell == start or belongs(cell) }
   claim every i in 0..result.size {
@@ -87,6 +88,7 @@ pub fn region(start: Cell, belongs: pure fn(Cell) -> Bool) -> List<Cell> {
   var found: List<Cell> = [start], is_found = [false; cell_count], searched = 0
   is_found[start] = true
   while searched < found.size {
+    decreases is_found.count(each => not each) + found.size - searched
     invariant 0 <= searched <= found.size and found.size > 0 and found[0] == start
     invariant every c in 0..cell_count { is_found[c] == found.has(c) }
     invariant is_connected(found)

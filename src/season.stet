@@ -102,6 +102,9 @@ pub fn Season.pass_day(edit self) {
 
   claim if old @day < last_day { @number == old @number }
 
+  // **Working out a day comes to an end.**
+  claim terminates
+
   if not @has_begun() { return }
   @day += 1
   if @day <= last_day {

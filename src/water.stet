@@ -330,6 +330,10 @@ fn Flow.put_down(edit self, cell: Cell, litres: Litres) {
     one_cell_changed(old @loose, @loose, cell)
   }
 
+  claim @energy() == (old self).energy() + litres * @head(cell) by {
+    energy_changed(@ground, @depth, old @loose, @loose, cell)
+  }
+
   @loose[cell] += litres
 }
 
@@ -341,12 +345,17 @@ fn Flow.lift(edit self, cell: Cell) -> Litres {
     one_cell_changed(old @loose, @loose, cell)
   }
 
+  claim @energy() == (old self).energy() - result * @head(cell) by {
+    energy_changed(@ground, @depth, old @loose, @loose, cell)
+  }
+
   replace(edit @loose[cell], 0)
 }
 
 // The highest water goes first, so that streams have merged before they're followed further.
 fn Flow.settle(edit self) {
   proved require @is_sound()
+  claim terminates
   claim @is_sound() and @total() == (old self).total()
   claim @keeps_bodies_of(old self)
   claim every area: List<Cell> {
@@ -354,6 +363,8 @@ fn Flow.settle(edit self) {
   }
 
   while @waiting.pop(is_higher) is some(next) {
+    // Each turn settles some water, lowers some, or leaves one cell fewer waiting.
+    decreases (@loose.sum(), @energy(), @waiting.size)
     invariant @is_sound() and @total() == (old self).total()
     invariant @keeps_bodies_of(old self)
     invariant every area: List<Cell> {
@@ -367,7 +378,9 @@ fn Flow.settle(edit self) {
 // Loose water runs downhill if it can. Otherwise it spreads over its flat, and leaves by that
 // flat's outlets or, if there are none, raises it.
 fn Flow.move_on(edit self, cell: Cell) {
-  proved require @is_sound()
+  proved require @is_sound(), @loose[cell] > 0
+  claim (@loose.sum(), @energy(), @waiting.size)
+    <= ((old @loose).sum(), (old self).energy(), old @waiting.size)
   claim @is_sound() and @total() == (old self).total()
   claim @keeps_bodies_of(old self)
   claim every area: List<Cell> {
@@ -428,6 +441,9 @@ fn Flow.steps_down(self, from: Cell) -> List<Step> {
 fn Flow.share_out(edit self, steps: [Step], litres: Litres) {
   require steps.size > 0
   proved require @is_sound(), every step in steps { @goes_down(step) }
+  proved require every step in steps { @head(step.from) == @head(steps[0].from) }
+  claim @loose.sum() <= (old @loose).sum() + litres
+  claim @energy() <= (old self).energy() + litres * (@head(steps[0].from) - 1)
   claim @is_sound() and @total() == (old self).total() + litres
   claim @keeps_bodies_of(old self)
   claim every area: List<Cell> {
@@ -440,6 +456,8 @@ fn Flow.share_out(edit self, steps: [Step], litres: Litres) {
   for at, step in steps {
     invariant @is_sound() and @total() + left == (old self).total() + litres
     invariant left >= 0 and (at < steps.size or left == 0)
+    invariant @loose.sum() <= (old @loose).sum() + litres - left
+    invariant @energy() <= (old self).energy() + (litres - left) * (@head(steps[0].from) - 1)
     invariant @keeps_bodies_of(old self)
     invariant every area: List<Cell> {
       if every each in steps { area.has(each.from) == area.has(steps[0].from) } {
@@ -461,6 +479,12 @@ fn Flow.share_out(edit self, steps: [Step], litres: Litres) {
 // lowest rim, and what's left then waits its turn again.
 fn Flow.fill(edit self, flat: [Cell], added: Litres) {
   proved require @is_sound(), @is_hollow(flat)
+  claim (@loose.sum(), @energy(), @waiting.size)
+    <= (
+      (old @loose).sum() + added,
+      (old self).energy() + added * (old self).head(flat[0]),
+      old @waiting.size,
+    )
   claim @is_sound() and @total() == (old self).total() + added
   claim @keeps_bodies_of(old self)
   claim every area: List<Cell> {
@@ -472,6 +496,7 @@ fn Flow.fill(edit self, flat: [Cell], added: Litres) {
   var litres = added
   for cell in flat {
     invariant litres >= 0 and @total() + litres == (old self).total() + added
+    invariant @energy() == (old self).energy() + (added - litres) * @head(flat[0])
     invariant every area: List<Cell> {
       if every c in flat { area.has(c) == area.has(flat[0]) } {
         @account(area)

@@ -49,3 +49,44 @@ proof fn nothing_runs_over_a_higher_rim(water: Water, area: [Cell]) {
     if area.has(run.from) { area.has(run.to) and run.to < grid.spot_count }
   }
 }
+
+// ## Why the water settles
+
+// A cell's level, measured from below any ground.
+spec fn head(ground: Heights, depth: Depths, cell: Int) -> Int {
+  claim result >= 0
+
+  (ground.get(cell) else 0) + (depth.get(cell) else 0) - Int.min_value()
+}
+
+spec fn energy_at(ground: Heights, depth: Depths, loose: Depths, cell: Int) -> Int {
+  claim result >= 0
+
+  (loose.get(cell) else 0) * head(ground, depth, cell)
+}
+
+spec fn energy_of(ground: Heights, depth: Depths, loose: Depths) -> Int {
+  opaque
+
+  claim result >= 0
+
+  range_list(0, cell_count).sum(cell => energy_at(ground, depth, loose, cell))
+}
+
+spec fn Flow.head(self, cell: Cell) -> Int { head(@ground, @depth, cell) }
+
+// The loose water's potential energy.
+spec fn Flow.energy(self) -> Int { energy_of(@ground, @depth, @loose) }
+
+proof fn energy_changed(ground: Heights, depth: Depths, before: Depths, after: Depths, cell: Cell) {
+  require every other in 0..cell_count { other == cell or after[other] == before[other] }
+  claim energy_of(ground, depth, after)
+    == energy_of(ground, depth, before) + (after[cell] - before[cell]) * head(ground, depth, cell)
+
+  sum_differs_at(
+    range_list(0, cell_count),
+    cell,
+    c => energy_at(ground, depth, after, c),
+    c => energy_at(ground, depth, before, c),
+  )
+}
