@@ -33,6 +33,8 @@ pub fn Hillside.new(seed: Int) -> Hillside {
 
 // The river is at height 0.
 fn ground_of(cores: [Core]) -> Heights {
+  claim every spot, core in cores { result.get(spot) == core.height() }
+
   var ground = [0; cell_count]
   for spot, core in cores { ground[spot] = core.height() }
   ground
@@ -65,13 +67,7 @@ pub fn Hillside.pass_day(edit self, day: Size, flowing: [Color]) {
   claim every spot, core in @cores { stone.remembers(core, (old @cores)[spot]) }
 
   leave_stone(edit @cores, @water, @tints, day)
-  for work in @planned {
-    match work.tool {
-      :twig => @cores[work.spot].lay_twig(work.by, day)
-      :chip => @cores[work.spot].chip()
-    }
-  }
-
+  carry_out(edit @cores, @planned, day)
   @planned.clear()
 
   springs = flowing.map(color => Spring { spot: color.spring, color, litres: litres_per_spring })
@@ -82,10 +78,23 @@ pub fn Hillside.pass_day(edit self, day: Size, flowing: [Color]) {
 }
 
 fn leave_stone(edit cores: [Core], yesterday: Water, tints: Tints, day: Size) {
+  claim every spot, core in cores { stone.remembers(core, (old cores)[spot]) }
+
   currents = yesterday.currents()
   for spot in 0..spot_count {
     if not yesterday.is_wet[spot] { continue }
     thickness = minerals.thickness(yesterday.depth[spot], currents[spot])
     cores[spot].deposit(minerals.sediment(tints[spot], thickness), day)
+  }
+}
+
+fn carry_out(edit cores: [Core], planned: [Work], day: Size) {
+  claim every spot, core in cores { stone.remembers(core, (old cores)[spot]) }
+
+  for work in planned {
+    match work.tool {
+      :twig => cores[work.spot].lay_twig(work.by, day)
+      :chip => cores[work.spot].chip()
+    }
   }
 }

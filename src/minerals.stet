@@ -1,7 +1,7 @@
 // Whose minerals are in the water, and how much stone they leave.
 import ./colors { Color, Minerals, color_count, no_minerals }
 import ./grid { Cell, Spot, cell_count }
-import ./water { Current, Litres, Water }
+import ./water { Current, Litres, Run, Water }
 
 // ## Tints
 
@@ -25,35 +25,82 @@ fn Blend.add(edit self, litres: Litres, tint: Minerals) {
   for at, strength in tint { @load[at] += litres * strength }
 }
 
+fn Blend.add_springs(edit self, springs: [Spring], cell: Cell) {
+  claim @litres >= old @litres
+  claim every spring in springs {
+    if spring.spot == cell { @litres >= spring.litres }
+  }
+
+  for spring in springs {
+    if spring.spot == cell { @add(spring.litres, fresh_tint(spring.color)) }
+  }
+}
+
+fn Blend.add_runs(edit self, runs: [Run], tints: [Minerals]) {
+  claim @litres >= old @litres and every run in runs { @litres >= run.litres }
+
+  for run in runs { @add(run.litres, tints[run.from]) }
+}
+
 fn Blend.tint(self) -> Minerals {
+  proved require @litres > 0
+
   var tint = no_minerals
   for at in 0..color_count { tint[at] = @load[at] * percent_kept / (100 * @litres) }
   tint
 }
 
+// Whether each area that's wet in `after` had some water to wet it.
+spec fn is_fed(before: Water, springs: [Spring], after: Water) -> Bool {
+  water.are_real(after.runs, after.ground, after.is_wet) and every area: List<Cell> {
+    if after.is_cut_off(area)
+        and (every cell in area { before.depth[cell] + before.swell[cell] == 0 })
+        and (every spring in springs { spring.litres == 0 or not area.has(spring.spot) }) {
+      every cell in area { not after.is_wet[cell] }
+    }
+  }
+}
+
 // Returns the tints of `after`, which is `before` a day later. Each body of water is a mix of what
 // it held, what its springs gave and what ran into it from the bodies above.
 pub fn mix(before: Water, old_tints: Tints, springs: [Spring], after: Water) -> Tints {
-  inflows =
-    after.runs.filter(run => after.level(run.from) > after.level(run.to)).group_by(run => run.to)
+  proved require is_fed(before, springs, after)
+
+  inflows = falls_by_cell(after)
   var tints = no_tints()
   for body in after.bodies() {
     var blend = Blend {}
-    for cell in body {
-      blend.add(before.held_at(cell), old_tints[cell])
-      for spring in springs {
-        if spring.spot == cell { blend.add(spring.litres, fresh_tint(spring.color)) }
+    for at, cell in body {
+      invariant blend.litres > 0 or every c in body[..at] {
+        before.depth[c] + before.swell[c] == 0
+          and not inflows.has(c)
+          and every each in springs { each.litres == 0 or each.spot != c }
       }
 
-      runs = inflows.get(cell) else continue
-      for run in runs { blend.add(run.litres, tints[run.from]) }
+      blend.add(before.held_at(cell), old_tints[cell])
+      blend.add_springs(springs, cell)
+      if inflows.get(cell) is some(runs) { blend.add_runs(runs, tints) }
     }
 
+    prove blend.litres > 0 or after.is_cut_off(body)
     tint = blend.tint()
     for cell in body { tints[cell] = tint }
   }
 
   tints
+}
+
+// Returns the runs that fell into each cell from a higher body.
+fn falls_by_cell(today: Water) -> Map<Cell, List<Run>> {
+  claim every run in today.runs {
+    if today.level(run.from) > today.level(run.to) { result.has(run.to) }
+  }
+
+  claim every cell, falls in result {
+    falls.size > 0 and every run in falls { run.to == cell and today.runs.has(run) }
+  }
+
+  today.runs.filter(run => today.level(run.from) > today.level(run.to)).group_by(run => run.to)
 }
 
 fn fresh_tint(color: Color) -> Minerals {

@@ -57,6 +57,16 @@ spec fn are_downhill(ground: Heights, depth: Depths, runs: [Run]) -> Bool {
   }
 }
 
+// Whether each run takes some water from a wet cell onto lower ground, in the direction it names.
+pub spec fn are_real(runs: [Run], ground: Heights, is_wet: [Bool; cell_count]) -> Bool {
+  every run in runs {
+    run.litres > 0
+      and is_wet[run.from]
+      and ground[run.from] > ground[run.to]
+      and neighbor(run.from, run.direction) == run.to
+  }
+}
+
 spec fn into_river(runs: [Run]) -> Int {
   runs.sum(run => if run.to >= grid.spot_count { run.litres } else { 0 })
 }
@@ -107,6 +117,17 @@ spec fn Water.is_below_its_rim(self, area: [Cell]) -> Bool {
     cell < grid.spot_count and every rim in 0..cell_count {
       if touches(cell, rim) and not area.has(rim) { @ground[cell] + @depth[cell] < @ground[rim] }
     }
+  }
+}
+
+// Whether no water from elsewhere ran into an area, or joined its own, on the latest day.
+pub spec fn Water.is_cut_off(self, area: [Cell]) -> Bool {
+  @is_whole(area) and none_enters(area, @runs)
+}
+
+spec fn none_enters(area: [Cell], runs: [Run]) -> Bool {
+  every run in runs {
+    if area.has(run.to) { area.has(run.from) }
   }
 }
 
@@ -172,6 +193,19 @@ pub fn Water.next_day(self, ground: Heights, sources: [Source]) -> Water {
   claim result.supplied == @supplied + sources.sum(source => source.litres)
   claim result.evaporated == @evaporated + @evaporation_below(cell_count)
   claim result.drained == @drained + into_river(result.runs)
+  claim are_real(result.runs, ground, result.is_wet)
+  claim every cell in 0..cell_count {
+    result.is_wet[cell] or result.depth[cell] + result.swell[cell] == 0
+  }
+
+  // Nothing is wet unless water was there already, or came from a spring or from elsewhere.
+  claim every area: List<Cell> {
+    if result.is_cut_off(area)
+        and (every cell in area { @depth[cell] + @swell[cell] == 0 })
+        and (every source in sources { source.litres == 0 or not area.has(source.spot) }) {
+      every cell in area { not result.is_wet[cell] }
+    }
+  }
 
   // **Each pool, stream and dry spot has all its own water accounted for.** It holds what the sun
   // left it, plus what its springs gave and what ran in, less what ran out.
@@ -195,6 +229,11 @@ pub fn Water.next_day(self, ground: Heights, sources: [Source]) -> Water {
   for cell in 0..cell_count {
     invariant flow.total() + evaporated == @evaporated + @depth[..cell].sum() + @swell[..cell].sum()
     invariant evaporated == @evaporated + @evaporation_below(cell)
+    invariant flow.is_sound()
+    invariant every c in 0..cell_count {
+      if flow.is_wet[c] { @depth[c] + @swell[c] > 0 }
+    }
+
     invariant every area: List<Cell> { flow.account(area) == @kept_below(cell, area) }
 
     lost = min(@held_at(cell), evaporation)
@@ -205,6 +244,13 @@ pub fn Water.next_day(self, ground: Heights, sources: [Source]) -> Water {
   for at, source in sources {
     invariant supplied == @supplied + sources[..at].sum(each => each.litres)
     invariant flow.total() + evaporated + @drained == supplied
+    invariant flow.is_sound()
+    invariant every c in 0..cell_count {
+      if flow.is_wet[c] {
+        @depth[c] + @swell[c] > 0 or sources.any(each => each.spot == c and each.litres > 0)
+      }
+    }
+
     invariant every area: List<Cell> {
       flow.account(area) == @kept_below(cell_count, area) + given_to(area, sources[..at])
     }
@@ -229,8 +275,12 @@ pub fn Water.next_day(self, ground: Heights, sources: [Source]) -> Water {
 // Returns the bodies of water, from the highest to the lowest. A body is wet cells that touch at
 // one level, such as a pool with its spillways, or one step of a stream.
 pub fn Water.bodies(self) -> List<List<Cell>> {
+  claim every body in result { @is_body(body) }
+
   var bodies = List<List<Cell>>(), is_placed = [false; cell_count]
   for start in 0..cell_count {
+    invariant every each in bodies { @is_body(each) }
+
     if is_placed[start] or not @is_wet[start] { continue }
     body = grid.region(start, cell => @is_wet[cell] and @level(cell) == @level(start))
     for cell in body { is_placed[cell] = true }
@@ -239,6 +289,12 @@ pub fn Water.bodies(self) -> List<List<Cell>> {
 
   bodies.sort_by(body => -@level(body[0]))
   bodies
+}
+
+pub spec fn Water.is_body(self, cells: [Cell]) -> Bool {
+  cells.size > 0 and grid.is_connected(cells) and @is_whole(cells) and every cell in cells {
+    @is_wet[cell] and @ground[cell] + @depth[cell] == @ground[cells[0]] + @depth[cells[0]]
+  }
 }
 
 // Returns the rim cells over which a pool spilled on the latest day.
@@ -292,11 +348,15 @@ spec fn Flow.total(self) -> Int { @depth.sum() + @loose.sum() + @drained }
 spec fn Flow.is_sound(self) -> Bool {
   is_at_rest(@ground, @depth)
     and are_downhill(@ground, @depth, @runs)
+    and are_real(@runs, @ground, @is_wet)
     and @drained == into_river(@runs)
+    and every cell in 0..cell_count { @is_wet[cell] or @depth[cell] + @loose[cell] == 0 }
 }
 
 spec fn Flow.goes_down(self, step: Step) -> Bool {
-  touches(step.from, step.to) and @level(step.to) < @level(step.from)
+  neighbor(step.from, step.direction) == step.to
+    and touches(step.from, step.to)
+    and @level(step.to) < @level(step.from)
 }
 
 // Whether these are different cells at one level, and all that surrounds them is higher.
@@ -357,7 +417,7 @@ fn Flow.settle(edit self) {
   proved require @is_sound()
   claim terminates
   claim @is_sound() and @total() == (old self).total()
-  claim @keeps_bodies_of(old self)
+  claim @keeps_bodies_of(old self) and @only_spread_from(old self)
   claim every area: List<Cell> {
     if @is_whole(area) { @account(area) == (old self).account(area) }
   }
@@ -366,7 +426,7 @@ fn Flow.settle(edit self) {
     // Each turn settles some water, lowers some, or leaves one cell fewer waiting.
     decreases (@loose.sum(), @energy(), @waiting.size)
     invariant @is_sound() and @total() == (old self).total()
-    invariant @keeps_bodies_of(old self)
+    invariant @keeps_bodies_of(old self) and @only_spread_from(old self)
     invariant every area: List<Cell> {
       if @is_whole(area) { @account(area) == (old self).account(area) }
     }
@@ -382,7 +442,7 @@ fn Flow.move_on(edit self, cell: Cell) {
   claim (@loose.sum(), @energy(), @waiting.size)
     <= ((old @loose).sum(), (old self).energy(), old @waiting.size)
   claim @is_sound() and @total() == (old self).total()
-  claim @keeps_bodies_of(old self)
+  claim @keeps_bodies_of(old self) and @only_spread_from(old self)
   claim every area: List<Cell> {
     if @is_whole(area) { @account(area) == (old self).account(area) }
   }
@@ -440,12 +500,12 @@ fn Flow.steps_down(self, from: Cell) -> List<Step> {
 // Divides water between steps, as evenly as whole litres allow.
 fn Flow.share_out(edit self, steps: [Step], litres: Litres) {
   require steps.size > 0
-  proved require @is_sound(), every step in steps { @goes_down(step) }
+  proved require @is_sound(), every step in steps { @is_wet[step.from] and @goes_down(step) }
   proved require every step in steps { @head(step.from) == @head(steps[0].from) }
   claim @loose.sum() <= (old @loose).sum() + litres
   claim @energy() <= (old self).energy() + litres * (@head(steps[0].from) - 1)
   claim @is_sound() and @total() == (old self).total() + litres
-  claim @keeps_bodies_of(old self)
+  claim @keeps_bodies_of(old self) and @only_spread_from(old self)
   claim every area: List<Cell> {
     if every step in steps { area.has(step.from) == area.has(steps[0].from) } {
       @account(area) == (old self).account(area) + if area.has(steps[0].from) { litres } else { 0 }
@@ -458,7 +518,7 @@ fn Flow.share_out(edit self, steps: [Step], litres: Litres) {
     invariant left >= 0 and (at < steps.size or left == 0)
     invariant @loose.sum() <= (old @loose).sum() + litres - left
     invariant @energy() <= (old self).energy() + (litres - left) * (@head(steps[0].from) - 1)
-    invariant @keeps_bodies_of(old self)
+    invariant @keeps_bodies_of(old self) and @only_spread_from(old self)
     invariant every area: List<Cell> {
       if every each in steps { area.has(each.from) == area.has(steps[0].from) } {
         @account(area)
@@ -478,7 +538,7 @@ fn Flow.share_out(edit self, steps: [Step], litres: Litres) {
 // Raises a flat that has no outlet, with `added` and the loose water that's on it. It stops at the
 // lowest rim, and what's left then waits its turn again.
 fn Flow.fill(edit self, flat: [Cell], added: Litres) {
-  proved require @is_sound(), @is_hollow(flat)
+  proved require @is_sound(), @is_hollow(flat), every cell in flat { @is_wet[cell] }
   claim (@loose.sum(), @energy(), @waiting.size)
     <= (
       (old @loose).sum() + added,
@@ -486,7 +546,7 @@ fn Flow.fill(edit self, flat: [Cell], added: Litres) {
       old @waiting.size,
     )
   claim @is_sound() and @total() == (old self).total() + added
-  claim @keeps_bodies_of(old self)
+  claim @keeps_bodies_of(old self) and @only_spread_from(old self)
   claim every area: List<Cell> {
     if every cell in flat { area.has(cell) == area.has(flat[0]) } {
       @account(area) == (old self).account(area) + if area.has(flat[0]) { added } else { 0 }
@@ -503,6 +563,8 @@ fn Flow.fill(edit self, flat: [Cell], added: Litres) {
           == (old self).account(area) + if area.has(flat[0]) { added - litres } else { 0 }
       }
     }
+
+    invariant every c in 0..cell_count { @loose[c] <= (old @loose)[c] }
 
     litres += @lift(cell)
   }
@@ -526,6 +588,7 @@ fn Flow.fill(edit self, flat: [Cell], added: Litres) {
     proof one_cell_changed(before, @depth, cell)
   }
 
+  prove @is_sound()
   left = litres - rise * flat.size
   if rise > 0 { @pour(flat[0], left) } else { @put_down(flat[0], left) }
 }

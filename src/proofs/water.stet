@@ -50,6 +50,19 @@ proof fn nothing_runs_over_a_higher_rim(water: Water, area: [Cell]) {
   }
 }
 
+// ## Why a cell is wet
+
+spec fn Flow.is_dry(self, area: [Cell]) -> Bool {
+  every cell in area { not @is_wet[cell] }
+}
+
+// Whether each dry area that no water has reached is still dry.
+spec fn Flow.only_spread_from(self, earlier: Flow) -> Bool {
+  earlier.runs.is_prefix_of(@runs) and every area: List<Cell> {
+    if earlier.is_dry(area) and @is_whole(area) and none_enters(area, @runs) { @is_dry(area) }
+  }
+}
+
 // ## Why the water settles
 
 // A cell's level, measured from below any ground.
