@@ -1,7 +1,7 @@
 // The stone and the water together, and what a day does to them.
 import server/store
 import ./colors { Color, no_minerals }
-import ./grid { Spot, cell_count, spot_count }
+import ./grid { Cell, Spot, cell_count, spot_count }
 import ./minerals { Spring, Tints }
 import ./refusal { Refusal }
 import ./stone { Core }
@@ -66,6 +66,26 @@ pub fn Hillside.pass_day(edit self, day: Size, flowing: [Color]) {
   claim @water.supplied == old @water.supplied + litres_per_spring * flowing.size
   claim every spot, core in @cores { stone.remembers(core, (old @cores)[spot]) }
 
+  // **A color reaches only where its own water went.**
+  claim every area: List<Cell> {
+    every color: Color {
+      if @water.is_cut_off(area)
+          and minerals.held_none(old @water, old @tints, area, Int(color))
+          and not (flowing.has(color) and area.has(color.spring)) {
+        minerals.lacks(@tints, area, Int(color))
+      }
+    }
+  }
+
+  // **It stains only the spots that its water lay on.**
+  claim every spot, core in @cores {
+    every color: Color {
+      if not (old @water).is_wet[spot] or (old @tints)[spot][Int(color)] == 0 {
+        stone.gains_nothing(color, core, (old @cores)[spot])
+      }
+    }
+  }
+
   leave_stone(edit @cores, @water, @tints, day)
   carry_out(edit @cores, @planned, day)
   @planned.clear()
@@ -78,7 +98,15 @@ pub fn Hillside.pass_day(edit self, day: Size, flowing: [Color]) {
 }
 
 fn leave_stone(edit cores: [Core], yesterday: Water, tints: Tints, day: Size) {
+  require cores.size == spot_count
   claim every spot, core in cores { stone.remembers(core, (old cores)[spot]) }
+  claim every spot, core in cores {
+    every color: Color {
+      if not yesterday.is_wet[spot] or tints[spot][Int(color)] == 0 {
+        stone.gains_nothing(color, core, (old cores)[spot])
+      }
+    }
+  }
 
   currents = yesterday.currents()
   for spot in 0..spot_count {
@@ -90,6 +118,9 @@ fn leave_stone(edit cores: [Core], yesterday: Water, tints: Tints, day: Size) {
 
 fn carry_out(edit cores: [Core], planned: [Work], day: Size) {
   claim every spot, core in cores { stone.remembers(core, (old cores)[spot]) }
+  claim every spot, core in cores {
+    every color: Color { stone.gains_nothing(color, core, (old cores)[spot]) }
+  }
 
   for work in planned {
     match work.tool {

@@ -21,6 +21,8 @@ pub data Spring { spot: Spot, color: Color, litres: Litres }
 type Blend { litres: Litres = 0, load: Minerals = no_minerals }
 
 fn Blend.add(edit self, litres: Litres, tint: Minerals) {
+  claim every color in 0..color_count { @load[color] == (old @load)[color] + litres * tint[color] }
+
   @litres += litres
   for at, strength in tint { @load[at] += litres * strength }
 }
@@ -31,19 +33,32 @@ fn Blend.add_springs(edit self, springs: [Spring], cell: Cell) {
     if spring.spot == cell { @litres >= spring.litres }
   }
 
+  claim every color in 0..color_count {
+    if every spring in springs { spring.spot != cell or Int(spring.color) != color } {
+      @load[color] == (old @load)[color]
+    }
+  }
+
   for spring in springs {
     if spring.spot == cell { @add(spring.litres, fresh_tint(spring.color)) }
   }
 }
 
 fn Blend.add_runs(edit self, runs: [Run], tints: [Minerals]) {
+  require tints.size == cell_count
   claim @litres >= old @litres and every run in runs { @litres >= run.litres }
+  claim every color in 0..color_count {
+    if every run in runs { tints[run.from][color] == 0 } { @load[color] == (old @load)[color] }
+  }
 
   for run in runs { @add(run.litres, tints[run.from]) }
 }
 
 fn Blend.tint(self) -> Minerals {
   proved require @litres > 0
+  claim every color in 0..color_count {
+    if @load[color] == 0 { result[color] == 0 }
+  }
 
   var tint = no_minerals
   for at in 0..color_count { tint[at] = @load[at] * percent_kept / (100 * @litres) }
@@ -61,33 +76,124 @@ spec fn is_fed(before: Water, springs: [Spring], after: Water) -> Bool {
   }
 }
 
+// Here a color is its position among the colors.
+pub spec fn lacks(tints: Tints, area: [Cell], color: Int) -> Bool {
+  every cell in area { tints[cell].get(color) == 0 }
+}
+
+// Whether an area held none of a color, has no spring of it, and got no water from elsewhere.
+spec fn is_beyond(
+  color: Int,
+  area: [Cell],
+  before: Water,
+  old_tints: Tints,
+  springs: [Spring],
+  after: Water,
+) -> Bool {
+  after.is_cut_off(area)
+    and held_none(before, old_tints, area, color)
+    and has_no_spring(area, springs, color)
+}
+
+spec fn has_no_spring(area: [Cell], springs: [Spring], color: Int) -> Bool {
+  every spring in springs { Int(spring.color) != color or not area.has(spring.spot) }
+}
+
+pub spec fn held_none(today: Water, tints: Tints, area: [Cell], color: Int) -> Bool {
+  every cell in area {
+    today.depth[cell] + today.swell[cell] == 0 or tints[cell].get(color) == 0
+  }
+}
+
 // Returns the tints of `after`, which is `before` a day later. Each body of water is a mix of what
 // it held, what its springs gave and what ran into it from the bodies above.
 pub fn mix(before: Water, old_tints: Tints, springs: [Spring], after: Water) -> Tints {
   proved require is_fed(before, springs, after)
+  claim every area: List<Cell> {
+    every color in 0..color_count {
+      if is_beyond(color, area, before, old_tints, springs, after) { lacks(result, area, color) }
+    }
+  }
 
   inflows = falls_by_cell(after)
   var tints = no_tints()
   for body in after.bodies() {
-    var blend = Blend {}
-    for at, cell in body {
-      invariant blend.litres > 0 or every c in body[..at] {
-        before.depth[c] + before.swell[c] == 0
-          and not inflows.has(c)
-          and every each in springs { each.litres == 0 or each.spot != c }
+    invariant every area: List<Cell> {
+      every color in 0..color_count {
+        if is_beyond(color, area, before, old_tints, springs, after) { lacks(tints, area, color) }
       }
-
-      blend.add(before.held_at(cell), old_tints[cell])
-      blend.add_springs(springs, cell)
-      if inflows.get(cell) is some(runs) { blend.add_runs(runs, tints) }
     }
 
+    blend = gather(body, before, old_tints, springs, inflows, tints)
     prove blend.litres > 0 or after.is_cut_off(body)
+    prove every area: List<Cell> {
+      if after.is_whole(area) {
+        every c in body { area.has(c) == area.has(body[0]) }
+      }
+    } by {
+      grid.all_or_none(body, area)
+    }
+
+    prove every area: List<Cell> {
+      every color in 0..color_count {
+        if is_beyond(color, area, before, old_tints, springs, after) and area.has(body[0]) {
+          blend.load[color] == 0
+        }
+      }
+    }
+
     tint = blend.tint()
+    spec above = tints
     for cell in body { tints[cell] = tint }
+    prove every c in 0..cell_count {
+      tints[c] == if body.has(c) { tint } else { above[c] }
+    }
   }
 
   tints
+}
+
+// Returns all that went into a body. `tints` has today's for the bodies above it.
+fn gather(
+  body: [Cell],
+  before: Water,
+  old_tints: Tints,
+  springs: [Spring],
+  inflows: Map<Cell, List<Run>>,
+  tints: [Minerals],
+) -> Blend {
+  require tints.size == cell_count
+  claim every cell in body { result.litres >= before.depth[cell] + before.swell[cell] }
+  claim every spring in springs {
+    if body.has(spring.spot) { result.litres >= spring.litres }
+  }
+
+  claim every cell in body {
+    if inflows.get(cell) is some(runs) {
+      every run in runs { result.litres >= run.litres }
+    }
+  }
+
+  claim every color in 0..color_count {
+    if held_none(before, old_tints, body, color)
+        and has_no_spring(body, springs, color)
+        and every cell in body {
+          if inflows.get(cell) is some(runs) {
+            every run in runs { tints[run.from][color] == 0 }
+          }
+        } {
+      result.load[color] == 0
+    }
+  }
+
+  var blend = Blend {}
+  for cell in body {
+    blend.add(before.held_at(cell), old_tints[cell])
+    blend.add_springs(springs, cell)
+    if inflows.get(cell) is some(runs) { blend.add_runs(runs, tints) }
+  }
+
+  blend
 }
 
 // Returns the runs that fell into each cell from a higher body.

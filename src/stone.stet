@@ -45,6 +45,17 @@ pub spec fn remembers(now: Core, before: Core) -> Bool {
   }
 }
 
+// Whether a color has no more of the crust than it had, and has no new stone unless it had some.
+pub spec fn gains_nothing(color: Color, now: Core, before: Core) -> Bool {
+  now.crust[Int(color)] <= before.crust[Int(color)]
+    and (before.crust[Int(color)] > 0
+      or laid_by(color, now.layers) == laid_by(color, before.layers))
+}
+
+spec fn laid_by(color: Color, layers: [Layer]) -> Int {
+  layers.sum(layer => if layer.material == :stone(color) { layer.laid } else { 0 })
+}
+
 spec fn has_stone(layers: [Layer]) -> Bool {
   layers.any(layer => layer.material is :stone(_) and layer.left > 0)
 }
@@ -104,6 +115,10 @@ pub fn Core.deposit(edit self, minerals: Minerals, day: Size) {
       }
   }
 
+  claim every color: Color {
+    if minerals[Int(color)] == 0 { gains_nothing(color, self, old self) }
+  }
+
   for at, amount in minerals { @crust[at] += amount }
   total = @crust.sum()
   if total < crust_per_step { return }
@@ -125,6 +140,7 @@ fn Core.add_stone(edit self, color: Color, day: Size) {
 // The twig buries the loose crust, so the stone that covers it starts afresh.
 pub fn Core.lay_twig(edit self, by: Color, day: Size) {
   claim @height() == old @height() + twig_height and @owner() == old @owner()
+  claim every color: Color { gains_nothing(color, self, old self) }
 
   @crust = no_minerals
   @layers.push(Layer(:twig(by), day, twig_height))
@@ -136,6 +152,7 @@ pub fn Core.can_be_chipped(self) -> Bool { @height() > notch_depth }
 // Cuts a notch from the top, through stone and twigs alike, and then into the bedrock.
 pub fn Core.chip(edit self) {
   claim @height() == old @height() - notch_depth
+  claim every color: Color { gains_nothing(color, self, old self) }
 
   @crust = no_minerals
   var to_cut = notch_depth
