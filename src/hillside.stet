@@ -58,6 +58,32 @@ pub fn Hillside.plan(edit self, work: Work) fails Refusal {
   @planned.push(work)
 }
 
+// Whether each spot has got just the twigs that were planned for it, each in its planner's name.
+// Its height has changed by just the planned work, and perhaps one step of new stone.
+pub spec fn is_carried_out(planned: [Work], before: [Core], now: [Core]) -> Bool {
+  now.size == before.size and every spot, core in now {
+    grown = stone.top_of(core) - stone.top_of(before[spot]) - planned_rise(planned, spot)
+    (grown == 0 or grown == stone.stone_step) and every color: Color {
+      stone.twigs_by(color, core)
+        == stone.twigs_by(color, before[spot]) + planned_twigs(planned, spot, color)
+    }
+  }
+}
+
+spec fn planned_twigs(planned: [Work], spot: Int, color: Color) -> Int {
+  planned.count(work => work.spot == spot and work.tool is :twig and work.by == color)
+}
+
+spec fn planned_rise(planned: [Work], spot: Int) -> Int {
+  planned.sum(work => if work.spot != spot {
+    0
+  } else if work.tool is :twig {
+    stone.twig_height
+  } else {
+    -stone.notch_depth
+  })
+}
+
 // Yesterday's water leaves its stone, the planned work is done, and then today's water finds its
 // way over the new ground.
 pub fn Hillside.pass_day(edit self, day: Size, flowing: [Color]) {
@@ -86,6 +112,9 @@ pub fn Hillside.pass_day(edit self, day: Size, flowing: [Color]) {
     }
   }
 
+  // **Each planned move is made once, in its planner's name, and no other is.**
+  claim is_carried_out(old @planned, old @cores, @cores) and @planned.is_empty()
+
   leave_stone(edit @cores, @water, @tints, day)
   carry_out(edit @cores, @planned, day)
   @planned.clear()
@@ -108,6 +137,8 @@ fn leave_stone(edit cores: [Core], yesterday: Water, tints: Tints, day: Size) {
     }
   }
 
+  claim is_carried_out([], old cores, cores)
+
   currents = yesterday.currents()
   for spot in 0..spot_count {
     if not yesterday.is_wet[spot] { continue }
@@ -120,6 +151,17 @@ fn carry_out(edit cores: [Core], planned: [Work], day: Size) {
   claim every spot, core in cores { stone.remembers(core, (old cores)[spot]) }
   claim every spot, core in cores {
     every color: Color { stone.gains_nothing(color, core, (old cores)[spot]) }
+  }
+
+  claim every spot, core in cores {
+    stone.top_of(core) == stone.top_of((old cores)[spot]) + planned_rise(planned, spot)
+  }
+
+  claim every spot, core in cores {
+    every color: Color {
+      stone.twigs_by(color, core)
+        == stone.twigs_by(color, (old cores)[spot]) + planned_twigs(planned, spot, color)
+    }
   }
 
   for work in planned {

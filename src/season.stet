@@ -20,6 +20,17 @@ pub type Season {
 }
   // No two players share a spring.
   claim every seat, player in @players { Int(player.color) == seat }
+  // **Between dawns, whatever is done, a player's effort falls by just the moves that they plan.**
+  claim every pub method except [pass_day] {
+    @hillside.cores == old @hillside.cores
+      and @players.size >= (old @players).size
+      and every seat, player in old @players {
+        @players[seat].effort + moves_by(player.color, @hillside.planned)
+          == player.effort + moves_by(player.color, old @hillside.planned)
+      }
+  }
+
+spec fn moves_by(color: Color, planned: [Work]) -> Int { planned.count(work => work.by == color) }
 
 pub Season is store.Row
 
@@ -101,6 +112,12 @@ pub fn Season.pass_day(edit self) {
   }
 
   claim if old @day < last_day { @number == old @number }
+
+  claim if (old @players).size > 0 and old @day < last_day {
+    @day == old @day + 1
+      and @hillside.planned.is_empty()
+      and hillside.is_carried_out(old @hillside.planned, old @hillside.cores, @hillside.cores)
+  }
 
   // **Working out a day comes to an end.**
   claim terminates

@@ -56,13 +56,24 @@ spec fn laid_by(color: Color, layers: [Layer]) -> Int {
   layers.sum(layer => if layer.material == :stone(color) { layer.laid } else { 0 })
 }
 
+pub spec fn twigs_by(color: Color, core: Core) -> Int {
+  core.layers.count(layer => layer.material == :twig(color))
+}
+
+// The same as `height`, but for any numbers.
+pub spec fn top_of(core: Core) -> Int { core.bedrock + core.layers.sum(layer => layer.left) }
+
 spec fn has_stone(layers: [Layer]) -> Bool {
   layers.any(layer => layer.material is :stone(_) and layer.left > 0)
 }
 
 pub fn Core.new(bedrock: Int) -> Core { Core { bedrock } }
 
-pub fn Core.height(self) -> Int { @bedrock + @layers.sum(layer => layer.left) }
+pub fn Core.height(self) -> Int {
+  claim result == top_of(self)
+
+  @bedrock + @layers.sum(layer => layer.left)
+}
 
 // A spot belongs to whoever supplied its top layer of stone. Twigs don't count.
 pub fn Core.owner(self) -> Color? {
@@ -107,7 +118,7 @@ pub fn Core.deposit(edit self, minerals: Minerals, day: Size) {
   claim if (old @crust).sum() + minerals.sum() < crust_per_step {
     @layers == old @layers and @bedrock == old @bedrock
   } else {
-    @height() == old @height() + stone_step
+    top_of(self) == top_of(old self) + stone_step
       and @owner() is some(owner)
       and every color in Color.all {
         (old @crust)[Int(color)] + minerals[Int(color)]
@@ -118,6 +129,8 @@ pub fn Core.deposit(edit self, minerals: Minerals, day: Size) {
   claim every color: Color {
     if minerals[Int(color)] == 0 { gains_nothing(color, self, old self) }
   }
+
+  claim every color: Color { twigs_by(color, self) == twigs_by(color, old self) }
 
   for at, amount in minerals { @crust[at] += amount }
   total = @crust.sum()
@@ -139,7 +152,11 @@ fn Core.add_stone(edit self, color: Color, day: Size) {
 
 // The twig buries the loose crust, so the stone that covers it starts afresh.
 pub fn Core.lay_twig(edit self, by: Color, day: Size) {
-  claim @height() == old @height() + twig_height and @owner() == old @owner()
+  claim top_of(self) == top_of(old self) + twig_height and @owner() == old @owner()
+  claim every color: Color {
+    twigs_by(color, self) == twigs_by(color, old self) + if color == by { 1 } else { 0 }
+  }
+
   claim every color: Color { gains_nothing(color, self, old self) }
 
   @crust = no_minerals
@@ -151,7 +168,8 @@ pub fn Core.can_be_chipped(self) -> Bool { @height() > notch_depth }
 
 // Cuts a notch from the top, through stone and twigs alike, and then into the bedrock.
 pub fn Core.chip(edit self) {
-  claim @height() == old @height() - notch_depth
+  claim top_of(self) == top_of(old self) - notch_depth
+  claim every color: Color { twigs_by(color, self) == twigs_by(color, old self) }
   claim every color: Color { gains_nothing(color, self, old self) }
 
   @crust = no_minerals
