@@ -59,3 +59,36 @@ test "through a whole season, the water suits the ground and is all counted" {
 
   expect game.standings().sum(standing => standing.territory) > 400
 }
+
+type Tactic = tower | shaft | dam | moat | scatter
+type PlayerCount = Int where 1 <= it <= 6
+
+// A day that panicked would do so at every dawn. These moves make the highest, deepest and widest
+// things that players can afford.
+test "no day panics, on any hillside and with the most extreme play" (
+  number: u32,
+  count: PlayerCount,
+  tactic: Tactic,
+) {
+  set_time_limit(120s)
+  var game = with_players(number, count), rng = random.new(number), moves = 0
+  for _ in 0..last_day + rest_days {
+    for seat in 0..count {
+      (tool, spot) = match tactic {
+        :tower => (Tool.twig, Int(Color.rust.spring))
+        :shaft => (Tool.chip, Color.rust.spring + 25 * rng.below(2))
+        :dam => (Tool.twig, spot_count - 1 - moves % 25)
+        :moat => (Tool.chip, 25 + rng.below(25))
+        :scatter =>
+          (if rng.chance(0.5) { Tool.twig } else { Tool.chip }, Int(rng.below(spot_count)))
+      }
+
+      _ = game.make_move(key_of(seat), tool, spot) catch _ { continue }
+      moves += 1
+    }
+
+    game.pass_day()
+  }
+
+  expect moves >= 20 and game.date() == (Int(number) + 1, 0)
+}
