@@ -271,3 +271,62 @@ test "whatever fails, a join that got a reply and took a spring can be resumed" 
     }
   })
 }
+
+// Returns Ann's key, and all that a guest and a rival are told while she plays.
+fn overhear(refused_joins: Int) -> (Text, List<Text>) {
+  var key = "", heard = List<Text>()
+  with_server(() => {
+    _ = join("bo")
+
+    // A refused join uses up a random key, so this changes only the one that Ann gets.
+    for attempt in 0..2 {
+      _ = send("ann", if attempt < refused_joins { "join bo" } else { "help" })
+    }
+
+    key = join("ann")
+    _ = send("ann", "twig o1")
+    wait(1m)
+    _ = send("ann", "chip o2")
+    lines = [
+      "help",
+      "map",
+      "score",
+      "water",
+      "look o1",
+      "core o1",
+      "join ann",
+      "join",
+      "twig o2",
+      "chip a1",
+      "jion",
+      "color on",
+      "watch on",
+      "watch off",
+      "resume {key[..key.size - 1]}",
+    ]
+    for outsider in ["guest", "bo"] {
+      for line in lines { heard.push(send(outsider, line)) }
+    }
+  })
+
+  (key, heard)
+}
+
+test "nothing that others are told depends on a player's key" {
+  (key, heard) = overhear(0)
+  (other_key, other_heard) = overhear(2)
+  expect key != other_key and key.size == 32
+  expect heard == other_heard and not heard.has("")
+  expect heard.last() == "Sorry, that key doesn't open a spring this season. Goodbye."
+}
+
+test "a connection that resumes another key spends only that player's effort" {
+  with_server(() => {
+    _ = join("ann")
+    expect send("ann", "resume {join("bo")}").starts_with("Welcome, bo.")
+    _ = send("ann", "twig a1")
+    score = send("guest", "score")
+    expect score.lines()[1].contains("ann") and score.lines()[1].ends_with("4 effort")
+    expect score.lines()[2].contains("bo") and score.lines()[2].ends_with("3 effort")
+  })
+}

@@ -22,13 +22,21 @@ pub type Effort = Int where 0 <= it <= max_effort
 pub type Player {
   pub readonly name: Name,
   pub readonly color: Color,
-  pub readonly key: KeyHash,
+  key: KeyHash,  // It's private, so that no report can show it.
   pub readonly effort: Effort = first_effort,
 }
 
 pub Player is store.Row
 
 pub fn Player.new(name: Name, color: Color, key: KeyHash) -> Player { Player { name, color, key } }
+
+pub fn Player.has_key(self, key: KeyHash) -> Bool {
+  claim result == (@key == key)
+
+  @key == key
+}
+
+pub spec fn Player.has_key_of(self, other: Player) -> Bool { @key == other.key }
 
 pub fn Player.spend_effort(edit self) {
   require @effort > 0

@@ -38,7 +38,7 @@ pub Season is store.Row
 pub fn Season.new(number: Int) -> Season { Season { number, hillside: Hillside(number) } }
 
 pub fn Season.player_with(self, key: KeyHash) -> Player? {
-  @players.first_where(player => player.key == key)
+  @players.first_where(player => player.has_key(key))
 }
 
 pub fn Season.name_of(self, color: Color) -> Name {
@@ -61,7 +61,7 @@ pub fn Season.make_move(edit self, key: KeyHash, tool: Tool, spot: Spot) -> Effo
   // **A move costs its maker one effort, and costs nobody else anything.**
   claim if succeeds {
     @players.size == (old @players).size and any mover, payer in old @players {
-      payer.key == key
+      payer.has_key(key)
         and @hillside.planned == old @hillside.planned + [Work { by: payer.color, tool, spot }]
         and every seat, player in old @players {
           @players[seat].effort == player.effort - if seat == mover { 1 } else { 0 }
@@ -82,7 +82,7 @@ pub fn Season.make_move(edit self, key: KeyHash, tool: Tool, spot: Spot) -> Effo
     succeeds
   }
 
-  seat = @players.find_where(player => player.key == key) else fail Refusal.not_playing
+  seat = @players.find_where(player => player.has_key(key)) else fail Refusal.not_playing
   if @is_over() { fail Refusal.season_over }
   if @players[seat].effort == 0 { fail Refusal.no_effort }
   @hillside.plan(Work { by: @players[seat].color, tool, spot })
@@ -106,7 +106,7 @@ pub fn Season.pass_day(edit self) {
   // Within a season, time takes no player's spring or effort, and gives at most one effort a day.
   claim if @number == old @number {
     @players.size == (old @players).size and every seat, player in old @players {
-      @players[seat].key == player.key
+      @players[seat].has_key_of(player)
         and player.effort <= @players[seat].effort <= player.effort + 1
     }
   }
