@@ -35,6 +35,7 @@ test "a colored map has the same signs, and each row ends its colors" {
   }
 
   expect colored.contains("48;5;{Color.rust.dry_shade}mR")
+  expect colored.contains("48;5;{Color.rust.pool_shade}mR1")
 }
 
 test "an arrow points to the neighbor that got the most of a spot's water" {

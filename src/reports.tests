@@ -45,3 +45,12 @@ test "the score puts the leader first, and each player beside their own spots an
     More effort comes on day 18.
     """
 }
+
+test "a finished season counts down to the next" {
+  var game = Season(1)
+  _ = game.join("ann", players.hash_key("ann"))
+  for _ in 0..360 { game.pass_day() }
+  expect heading(game).ends_with("The next opens in 15 days.")
+  for _ in 0..14 { game.pass_day() }
+  expect heading(game).ends_with("The next opens in 1 day.")
+}

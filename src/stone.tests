@@ -45,6 +45,17 @@ test "a notch uncovers an older owner, and the core remembers the newer one" {
   expect core.height() == 80
 }
 
+test "a twig or a notch clears the crust" {
+  var core = Core(100)
+  core.deposit(only(:jade, 3999), 1)
+  if each(false, true) { core.chip() } else { core.lay_twig(:rust, 2) }
+  expect core.crust == no_minerals
+}
+
+test "a notch has to leave a millimetre above the river" {
+  expect Core(21).can_be_chipped() and not Core(20).can_be_chipped()
+}
+
 type Action = grow(Color, u8) | twig(Color) | chip
 
 // The model is a stack with an entry for each millimetre, which is none for a twig's.

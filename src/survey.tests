@@ -29,3 +29,50 @@ test "every spot of a grown hillside can be described, in words that suit it" {
 test "a mix is listed from its strongest color" {
   expect shares([1, 0, 2, 0, 0, 0]) == "gold 67%, rust 33%"
 }
+
+test "each figure that look gives is the spot's own" {
+  var hill = Hillside(2)
+  for day in 1..=150 { hill.pass_day(day, Color.all) }
+  water = hill.water
+  for spot, core in hill.cores {
+    text = look(hill, spot)
+    expect text.contains(", {water.ground[spot]} mm above the river.")
+    if core.crust.sum() > 0 {
+      expect text.contains("is {core.crust.sum() / 40}% formed: {shares(core.crust)}.")
+    }
+
+    if text.contains("The water leaves") {
+      expect text.contains("of stone a day: {shares(hill.tints[spot])}.")
+    }
+
+    runs = water.runs.filter(run => run.from == spot)
+    if water.depth[spot] > 0 {
+      expect text.contains(plain_pool(water, spot))
+    } else if not runs.is_empty() {
+      expect text.contains("crossed by {runs.sum(run => run.litres)} litre")
+      for (word, offset) in [("north", -width), ("west", -1), ("east", 1), ("south", width)] {
+        if runs.all(run => run.to == spot + offset) { expect text.contains("running {word}.") }
+      }
+    }
+  }
+}
+
+fn plain_pool(water: Water, spot: Spot) -> Text {
+  pool = grid.region(spot, cell => water.level(cell) == water.level(spot)).sorted()
+  size = pool.count(cell => water.ground[cell] < water.level(spot)).with_noun("spot", "spots")
+  rims = pool.filter(cell => water.runs.any(run => run.from == cell and not pool.has(run.to)))
+  if rims.is_empty() { return "covers {size}, and isn't spilling." }
+  "covers {size}, and spills at {rims.map(rim => grid.name(rim)).join(", ")}."
+}
+
+test "the heights around a spot are under their own columns and rows, and stop at the walls" {
+  var ground = [0; grid.cell_count]
+  for spot in 0..grid.spot_count { ground[spot] = 100 * (spot / width + 1) + spot % width }
+  expect heights_around(Water(ground), 1) == [
+    "      A      B      C      D      E",
+    " 1   100   [101]   102    103    104",
+    " 2   200    201    202    203    204",
+    " 3   300    301    302    303    304",
+    " 4   400    401    402    403    404",
+  ]
+}
