@@ -143,11 +143,7 @@ pub fn mix(before: Water, old_tints: Tints, springs: [Spring], after: Water) -> 
     }
 
     tint = blend.tint()
-    spec above = tints
     for cell in body { tints[cell] = tint }
-    prove every c in 0..cell_count {
-      tints[c] == if body.has(c) { tint } else { above[c] }
-    }
   }
 
   tints

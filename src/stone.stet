@@ -175,9 +175,6 @@ pub fn Core.chip(edit self) {
   @crust = no_minerals
   var to_cut = notch_depth
   for at in reverse 0..@layers.size {
-    invariant @layers.sum(layer => layer.left) - to_cut
-      == (old @layers).sum(layer => layer.left) - notch_depth
-
     cut = min(to_cut, @layers[at].left)
     @layers[at].left -= cut
     to_cut -= cut

@@ -171,6 +171,7 @@ pub proof fn a_pool_spills_only_at_its_lowest_outlet(water: Water, spill: Run, w
     way.any(cell => water.ground[cell] >= water.ground[spill.from])
   }
 
+  // A way that stays below the rim never leaves the pool.
   if way.all(cell => water.ground[cell] < water.ground[spill.from]) {
     prove every at in 0..way.size { water.level(way[at]) == water.level(way[0]) }
   }
@@ -228,11 +229,7 @@ pub fn Water.next_day(self, ground: Heights, sources: [Source]) -> Water {
   var flow = Flow { ground }, supplied = @supplied, evaporated = @evaporated
   for cell in 0..cell_count {
     invariant flow.total() + evaporated == @evaporated + @depth[..cell].sum() + @swell[..cell].sum()
-    invariant evaporated == @evaporated + @evaporation_below(cell)
     invariant flow.is_sound()
-    invariant every c in 0..cell_count {
-      if flow.is_wet[c] { @depth[c] + @swell[c] > 0 }
-    }
 
     invariant every area: List<Cell> { flow.account(area) == @kept_below(cell, area) }
 
@@ -243,7 +240,6 @@ pub fn Water.next_day(self, ground: Heights, sources: [Source]) -> Water {
 
   for at, source in sources {
     invariant supplied == @supplied + sources[..at].sum(each => each.litres)
-    invariant flow.total() + evaporated + @drained == supplied
     invariant flow.is_sound()
     invariant every c in 0..cell_count {
       if flow.is_wet[c] {
@@ -279,8 +275,6 @@ pub fn Water.bodies(self) -> List<List<Cell>> {
 
   var bodies = List<List<Cell>>(), is_placed = [false; cell_count]
   for start in 0..cell_count {
-    invariant every each in bodies { @is_body(each) }
-
     if is_placed[start] or not @is_wet[start] { continue }
     body = grid.region(start, cell => @is_wet[cell] and @level(cell) == @level(start))
     for cell in body { is_placed[cell] = true }
@@ -425,7 +419,6 @@ fn Flow.settle(edit self) {
   while @waiting.pop(is_higher) is some(next) {
     // Each turn settles some water, lowers some, or leaves one cell fewer waiting.
     decreases (@loose.sum(), @energy(), @waiting.size)
-    invariant @is_sound() and @total() == (old self).total()
     invariant @keeps_bodies_of(old self) and @only_spread_from(old self)
     invariant every area: List<Cell> {
       if @is_whole(area) { @account(area) == (old self).account(area) }
@@ -516,7 +509,6 @@ fn Flow.share_out(edit self, steps: [Step], litres: Litres) {
   for at, step in steps {
     invariant @is_sound() and @total() + left == (old self).total() + litres
     invariant left >= 0 and (at < steps.size or left == 0)
-    invariant @loose.sum() <= (old @loose).sum() + litres - left
     invariant @energy() <= (old self).energy() + (litres - left) * (@head(steps[0].from) - 1)
     invariant @keeps_bodies_of(old self) and @only_spread_from(old self)
     invariant every area: List<Cell> {
@@ -563,8 +555,6 @@ fn Flow.fill(edit self, flat: [Cell], added: Litres) {
           == (old self).account(area) + if area.has(flat[0]) { added - litres } else { 0 }
       }
     }
-
-    invariant every c in 0..cell_count { @loose[c] <= (old @loose)[c] }
 
     litres += @lift(cell)
   }

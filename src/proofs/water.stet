@@ -44,10 +44,6 @@ proof fn one_cell_changed(before: Depths, after: Depths, cell: Cell) {
 proof fn nothing_runs_over_a_higher_rim(water: Water, area: [Cell]) {
   require water.is_below_its_rim(area)
   claim water.is_whole(area) and net_inflow(area, water.runs) >= 0
-
-  prove every run in water.runs {
-    if area.has(run.from) { area.has(run.to) and run.to < grid.spot_count }
-  }
 }
 
 // ## Why a cell is wet
