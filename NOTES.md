@@ -25,6 +25,7 @@ SPEC.md is a short brief. These are the larger things that it leaves open, and w
 - Running water crosses the whole hillside in a day, and doesn't evaporate.
 - A spring that nobody has taken is dry. One that's under a pool still flows.
 - All of a pool has the same mix of colors, and so do streams that touch at one level.
+- Colors mix before the day's evaporation, so even a puddle's last litre tints a stream that reaches it that day.
 - Minerals fade by 1% for each step down and each day in a pool, so the fresher of two equal streams supplies more.
 
 ### Stone
