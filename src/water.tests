@@ -71,6 +71,25 @@ test "a full pool and its spillway are one body, and the stream below has a curr
   expect water.currents()[2 * width] == Current { litres: 34, direction: :south, fall: 40 }
 }
 
+// High banks everywhere, but for these spots.
+fn carved(heights: [(Str, Int)]) -> Heights {
+  var ground = [0; cell_count]
+  for spot in 0..spot_count { ground[spot] = 9999 }
+  for (name, height) in heights { ground[spot_named(name)] = height }
+  ground
+}
+
+fn spot_named(name: Str) -> Spot { grid.parse_spot(name) else panic("{name} isn't a spot") }
+
+fn spring_at(name: Str, litres: Litres) -> Source { Source { spot: spot_named(name), litres } }
+
+test "a stream passes a pool whose surface is above another way down, however deep its bed" {
+  ground = carved([("A19", 100), ("B19", 140), ("C19", 120), ("C20", 110)])
+  pool = Water(ground).next_day(ground, [spring_at("A19", 30)])
+  after = pool.next_day(ground, [spring_at("B19", 5)])
+  expect after.drained == 5 and after.stored() == 29
+}
+
 // ## Rough ground
 
 fn rough_ground(edit rng: random.Rng, roughness: Int, slope: Int) -> Heights {
