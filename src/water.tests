@@ -181,3 +181,48 @@ test "on shifting ground, all water is counted and comes to rest" (
     }
   }
 }
+
+// How high the water must still stand on a cell, if the ground in and around its pool is as it was.
+fn sure_level(before: Water, ground: Heights, cell: Cell) -> Int {
+  if before.depth[cell] == 0 { return ground[cell] }
+  pool = grid.region(cell, other => before.depth[other] > 0)
+  is_untouched = (pool + pool.flat_map(neighbors)).all(near => ground[near] == before.ground[near])
+  if is_untouched { before.level(cell) - 1 } else { ground[cell] }
+}
+
+fn neighbors(cell: Cell) -> List<Cell> {
+  Direction.all.filter_map(direction => neighbor(cell, direction))
+}
+
+fn Water.litres_along(self, way: Run) -> Litres {
+  @runs.filter(run => run.from == way.from and run.to == way.to).sum(run => run.litres)
+}
+
+// Levels only rise as water arrives, so a neighbor that ends the day lower was lower all along.
+test "running water picks its lowest neighbor, and goes by a pool's surface" (
+  seed: u32,
+  roughness: Roughness,
+  slope: Slope,
+) {
+  var rng = random.new(seed), ground = rough_ground(edit rng, roughness, slope)
+  rain = List.filled_by(spot_count, spot => Source { spot, litres: rng.below(roughness) })
+  before = Water(ground).next_day(ground, rain)
+  for _ in 0..30 {
+    spot = rng.below(spot_count)
+    ground[spot] += if ground[spot] > 20 and rng.chance(0.5) { -20 } else { 20 }
+  }
+
+  sources = List.filled_by(6, _ => Source { spot: rng.below(spot_count), litres: 100 })
+  after = before.next_day(ground, sources)
+  springless = before.next_day(ground, [])
+  for run in after.runs {
+    // A spring's water also meets the pools that were disturbed, once they have settled.
+    met = if after.litres_along(run) > springless.litres_along(run) {
+      springless.level(run.to)
+    } else {
+      sure_level(before, ground, run.to)
+    }
+
+    for other in neighbors(run.from) { expect after.level(other) >= met }
+  }
+}
