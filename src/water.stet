@@ -1,8 +1,9 @@
 // Where the water goes. Heights are in millimetres and water is in litres, so a litre covers one
 // cell to a depth of one millimetre.
 //
-// Each day all the water is lifted and poured back where it was, onto that day's ground, along with
-// what the springs give. So there's no special case for pools that join, split or are breached.
+// Each day the water that can still stand on that day's ground stays where it is. The rest comes
+// loose and finds a new place, and then so does what the springs give. So there's no special case
+// for pools that join, split or are breached, and a stream meets each pool at its surface.
 part proofs/water
 
 import server/store
@@ -226,29 +227,34 @@ pub fn Water.next_day(self, ground: Heights, sources: [Source]) -> Water {
     nothing_runs_over_a_higher_rim(result, area)
   }
 
-  var flow = Flow { ground }, supplied = @supplied, evaporated = @evaporated
+  var kept: Depths = [0; cell_count], supplied = @supplied, evaporated = @evaporated
   for cell in 0..cell_count {
-    invariant flow.total() + evaporated == @evaporated + @depth[..cell].sum() + @swell[..cell].sum()
-    invariant flow.is_sound()
-
-    invariant every area: List<Cell> { flow.account(area) == @kept_below(cell, area) }
+    invariant kept.sum() + evaporated == @evaporated + @depth[..cell].sum() + @swell[..cell].sum()
+    invariant every c in 0..cell_count {
+      kept[c] == if c < cell { max(@depth[c] + @swell[c] - evaporation, 0) } else { 0 }
+    }
 
     lost = min(@held_at(cell), evaporation)
     evaporated += lost
-    flow.pour(cell, @held_at(cell) - lost)
+    kept[cell] = @held_at(cell) - lost
   }
 
+  var flow = Flow(ground, kept)
+  prove every area: List<Cell> { flow.account(area) == @kept_below(cell_count, area) }
+  flow.settle()
+  spec settled = flow
   for at, source in sources {
     invariant supplied == @supplied + sources[..at].sum(each => each.litres)
     invariant flow.is_sound()
+    invariant flow.runs == settled.runs and flow.keeps_bodies_of(settled)
     invariant every c in 0..cell_count {
       if flow.is_wet[c] {
-        @depth[c] + @swell[c] > 0 or sources.any(each => each.spot == c and each.litres > 0)
+        settled.is_wet[c] or sources.any(each => each.spot == c and each.litres > 0)
       }
     }
 
     invariant every area: List<Cell> {
-      flow.account(area) == @kept_below(cell_count, area) + given_to(area, sources[..at])
+      flow.account(area) == settled.account(area) + given_to(area, sources[..at])
     }
 
     supplied += source.litres
@@ -333,6 +339,77 @@ type Flow {
   is_wet: [Bool; cell_count] = [false; cell_count],
   runs: List<Run> = [],
   drained: Litres = 0,
+}
+
+// Begins a day with this much water on each cell. What can't stand there is loose.
+fn Flow.new(ground: Heights, litres: Depths) -> Flow {
+  claim result.ground == ground and result.runs.is_empty()
+  claim result.is_sound() and result.total() == litres.sum()
+  claim every cell in 0..cell_count { result.is_wet[cell] == (litres[cell] > 0) }
+  claim every area: List<Cell> { result.account(area) == within(area, litres) }
+
+  depth = standing(ground, litres)
+  var flow = Flow { ground, depth }
+  for cell in 0..cell_count {
+    invariant flow.ground == ground and flow.depth == depth
+    invariant flow.runs.is_empty() and flow.drained == 0
+    invariant every c in 0..cell_count {
+      flow.loose[c] == (if c < cell { litres[c] - depth[c] } else { 0 })
+        and flow.is_wet[c] == (c < cell and litres[c] > 0)
+    }
+
+    flow.is_wet[cell] = litres[cell] > 0
+    flow.pour(cell, litres[cell] - depth[cell])
+  }
+
+  flow
+}
+
+// Returns how much of each cell's water can stay, with nothing beside it below its surface.
+fn standing(ground: Heights, litres: Depths) -> Depths {
+  claim terminates
+  claim is_at_rest(ground, result)
+  claim every cell in 0..cell_count { result[cell] <= litres[cell] }
+
+  var depth = copy litres
+  loop {
+    decreases depth.sum()
+
+    // Lowering one cell can expose the next, so this goes on until nothing changes.
+    spec before = depth
+    var has_fallen = false
+    for cell in 0..cell_count {
+      invariant if has_fallen { depth.sum() < before.sum() } else { depth == before }
+      invariant has_fallen or every a in 0..cell {
+        every b in 0..cell_count {
+          if depth[a] > 0 and touches(a, b) { ground[a] + depth[a] <= ground[b] + depth[b] }
+        }
+      }
+
+      held = held_by_neighbors(ground, depth, cell)
+      if held < depth[cell] {
+        depth[cell] = held
+        has_fallen = true
+      }
+    }
+
+    if not has_fallen { return depth }
+  }
+}
+
+// Returns how much of a cell's depth is no higher than its lowest neighbor.
+fn held_by_neighbors(ground: Heights, depth: Depths, cell: Cell) -> Litres {
+  claim every next in 0..cell_count {
+    if result > 0 and touches(cell, next) { ground[cell] + result <= ground[next] + depth[next] }
+  }
+
+  var held = depth[cell]
+  for direction in Direction.all {
+    next = neighbor(cell, direction) else continue
+    held = min(held, max(ground[next] + depth[next] - ground[cell], 0))
+  }
+
+  held
 }
 
 fn Flow.level(self, cell: Cell) -> Int { @ground[cell] + @depth[cell] }
