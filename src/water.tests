@@ -90,6 +90,14 @@ test "a stream passes a pool whose surface is above another way down, however de
   expect after.drained == 5 and after.stored() == 29
 }
 
+test "a spillway that also fed its pool has a current of just what spilled" {
+  // The spring's 100 litres run into the hollow at A19, and 60 come back over it.
+  ground = carved([("A19", 100), ("B19", 140), ("C19", 120), ("C20", 110)])
+  water = Water(ground).next_day(ground, [spring_at("B19", 100)])
+  expect water.spillways().keys() == [spot_named("B19")]
+  expect water.currents()[spot_named("B19")] == Current { litres: 60, direction: :east, fall: 20 }
+}
+
 // ## Rough ground
 
 fn rough_ground(edit rng: random.Rng, roughness: Int, slope: Int) -> Heights {
