@@ -310,6 +310,15 @@ pub data Current { litres: Litres, direction: Direction, fall: Int }
 
 // Returns each cell's current. There's none where it's dry or where water stands.
 pub fn Water.currents(self) -> List<Current?> {
+  // **A current points the way that some water went, and that's downhill.**
+  claim result.size == cell_count and every cell, current in result {
+    if current is some(Current { direction, fall, .. }) {
+      fall > 0 and any run in @runs {
+        run.from == cell and run.direction == direction and fall == @level(cell) - @level(run.to)
+      }
+    }
+  }
+
   var outflows = [[0; 4]; cell_count]
   for run in @runs { outflows[run.from][Int(run.direction)] += run.litres }
 

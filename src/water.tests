@@ -234,3 +234,21 @@ test "running water picks its lowest neighbor, and goes by a pool's surface" (
     for other in neighbors(run.from) { expect after.level(other) >= met }
   }
 }
+
+test "the currents of each pool or stream add up to the water that it lost downhill" (
+  seed: u32,
+  roughness: Roughness,
+  slope: Slope,
+) {
+  var rng = random.new(seed)
+  ground = rough_ground(edit rng, roughness, slope)
+  sources = List.filled_by(20, _ => Source { spot: rng.below(spot_count), litres: rng.below(200) })
+  water = Water(ground).next_day(ground, sources)
+  currents = water.currents()
+  for body in water.bodies() {
+    given = sources.filter(source => body.has(source.spot)).sum(source => source.litres)
+    inflow = water.runs.filter(run => body.has(run.to) and not body.has(run.from))
+    lost = given + inflow.sum(run => run.litres) - body.sum(cell => water.held_at(cell))
+    expect body.sum(cell => currents[cell]?.litres else 0) == lost
+  }
+}
