@@ -47,7 +47,8 @@ test "an arrow points to the neighbor that got the most of a spot's water" {
     for spot in 0..grid.spot_count {
       if hill.water.depth[spot] > 0 { continue }
       sign = signs_at(map, spot)[1..2]
-      runs = hill.water.runs.filter(run => run.from == spot)
+      level = hill.water.level(spot)
+      runs = hill.water.runs.filter(run => run.from == spot and hill.water.level(run.to) < level)
       if runs.is_empty() {
         expect sign == if hill.water.is_wet[spot] { "~" } else { " " }
         continue

@@ -220,13 +220,9 @@ const calm_film = 4000
 // and the further it falls.
 pub fn thickness(depth: Litres, current: Current?) -> Size {
   // Water that's running downhill is never thicker than water that stands.
-  claim if current is some(running) and running.fall > 0 {
-    result <= calm_film
-  } else {
-    result >= calm_film + depth
-  }
+  claim if current is not none { result <= calm_film } else { result >= calm_film + depth }
 
-  if current is some(Current { litres, fall, .. }) and fall > 0 {
+  if current is some(Current { litres, fall, .. }) {
     return min((litres * 600_000 / fall).isqrt(), calm_film)
   }
 

@@ -45,7 +45,7 @@ test "each figure that look gives is the spot's own" {
       expect text.contains("of stone a day: {shares(hill.tints[spot])}.")
     }
 
-    runs = water.runs.filter(run => run.from == spot)
+    runs = water.runs.filter(run => run.from == spot and water.level(run.to) < water.level(spot))
     if water.depth[spot] > 0 {
       expect text.contains(plain_pool(water, spot))
     } else if not runs.is_empty() {

@@ -305,10 +305,13 @@ pub fn Water.spillways(self) -> Set<Cell> {
   Set.of(spills.map(run => run.from))
 }
 
-// The water that runs over a cell, which way most of it goes, and how far it falls there.
-pub data Current { litres: Litres, direction: Direction, fall: Int }
+pub type Fall = Int where it > 0
 
-// Returns each cell's current. There's none where it's dry or where water stands.
+// The water that falls from a cell, which way most of it goes, and how far it falls there.
+pub data Current { litres: Litres, direction: Direction, fall: Fall }
+
+// Returns each cell's current. There's none where it's dry or where water stands. A run into a pool
+// that then rose to meet it isn't part of one, since that water may have come back the same way.
 pub fn Water.currents(self) -> List<Current?> {
   // **A current points the way that some water went, and that's downhill.**
   claim result.size == cell_count and every cell, current in result {
@@ -319,16 +322,28 @@ pub fn Water.currents(self) -> List<Current?> {
     }
   }
 
-  var outflows = [[0; 4]; cell_count]
-  for run in @runs { outflows[run.from][Int(run.direction)] += run.litres }
+  falls = @runs.filter(run => @level(run.from) > @level(run.to)).group_by(run => run.from)
+  prove every cell, runs in falls {
+    every run in runs { run.from == cell and @runs.has(run) }
+  }
 
-  List.filled_by(cell_count, cell => {
-    outflow = outflows[cell]
-    if @depth[cell] > 0 or outflow.sum() == 0 { return none }
-    direction = Direction.all.max_by(way => outflow[Int(way)]) else panic("there are directions")
-    next = neighbor(cell, direction) else panic("water doesn't run into a wall")
-    Current { litres: outflow.sum(), direction, fall: @level(cell) - @level(next) }
-  })
+  List.filled_by(cell_count, cell => @current_of(try falls.get(cell)))
+}
+
+// `falls` are the runs that fell from one cell.
+fn Water.current_of(self, falls: [Run]) -> Current? {
+  claim if result is some(current) {
+    any run in falls {
+      current.direction == run.direction and current.fall == @level(run.from) - @level(run.to)
+    }
+  }
+
+  main = try falls.max_by(way => falls.filter(run => run.to == way.to).sum(run => run.litres))
+  Current {
+    litres: falls.sum(run => run.litres),
+    direction: main.direction,
+    fall: @level(main.from) - @level(main.to),
+  }
 }
 
 // ## A day's flow
