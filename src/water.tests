@@ -98,6 +98,24 @@ test "a spillway that also fed its pool has a current of just what spilled" {
   expect water.currents()[spot_named("B19")] == Current { litres: 60, direction: :east, fall: 20 }
 }
 
+fn Water.crossing(self, name: Str) -> Litres { @currents()[spot_named(name)]?.litres else 0 }
+
+test "a rim with two ways down gets no more of a spill than a rim with one" {
+  rims: List<(Str, Int)> = [("C19", 150), ("E19", 150)]
+  ground = carved(rims + [("D19", 100), ("B19", 140), ("B20", 130), ("C20", 140), ("E20", 140)])
+  water = Water(ground).next_day(ground, [spring_at("D19", 50 + 60)])
+  expect (water.crossing("C19"), water.crossing("E19")) == (30, 30)
+}
+
+test "a wide pool that drops by a millimetre shares that between its rims" {
+  var ground = carved([("A20", 150), ("C20", 150)])
+  for spot in spot_named("A19")..=spot_named("T19") { ground[spot] = 100 }
+  full = Water(ground).next_day(ground, [spring_at("A19", 1000)])
+  for rim in ["A20", "C20"] { ground[spot_named(rim)] = 148 }
+  water = full.next_day(ground, [])
+  expect (water.crossing("A20"), water.crossing("C20")) == (10, 10)
+}
+
 // ## Rough ground
 
 fn rough_ground(edit rng: random.Rng, roughness: Int, slope: Int) -> Heights {
