@@ -270,3 +270,43 @@ test "the currents of each pool or stream add up to the water that it lost downh
     expect body.sum(cell => currents[cell]?.litres else 0) == lost
   }
 }
+
+// A pool along row 18, with a drawn floor. Each of `rims` is a column where a channel of this
+// height leads from it to row 20, and there one, two or three ways lead down to the river's level.
+fn pool_with_rims(seed: u32, rims: [Int], rim_height: Int) -> Heights {
+  var rng = random.new(seed), ground = carved([])
+  for column in 0..width { ground[17 * width + column] = 100 + rng.below(40) }
+  for column in rims {
+    lip = 19 * width + column
+    (ground[lip - width], ground[lip]) = (rim_height, rim_height)
+    for side in [lip - 1, lip + 1] {
+      if rng.chance(0.5) { ground[side] = 0 }
+    }
+  }
+
+  ground
+}
+
+type RimCount = Int where 2 <= it <= 6
+type Notch = Int where 0 <= it <= 20
+
+test "rims that tie get the same share of a spill, to within a litre" (
+  seed: u32,
+  count: RimCount,
+  notch: Notch,
+) {
+  var rng = random.new(seed)
+  rims = List.filled_by(count, at => 1 + 4 * at)
+  high = pool_with_rims(seed, rims, 170)
+  full = Water(high).next_day(high, [spring_at("A18", 5000)])
+
+  // Either the rims are cut or springs flow, since each of those is a spill of its own.
+  springs = List.filled_by(if notch > 1 { 0 } else { 6 }, _ => Source {
+    spot: 17 * width + rng.below(width),
+    litres: 10 + rng.below(100),
+  })
+
+  currents = full.next_day(pool_with_rims(seed, rims, 170 - notch), springs).currents()
+  shares = rims.map(column => currents[19 * width + column]?.litres else 0).sorted()
+  expect shares[0] > 0 and shares[count - 1] - shares[0] <= 1
+}
