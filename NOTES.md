@@ -21,7 +21,7 @@ SPEC.md is a short brief. These are the larger things that it leaves open, and w
 ### Water
 - A spot is a square metre, so a litre is a millimetre of depth. The sides and the top are walls, and the river runs below row 20.
 - Running water goes by a pool's surface, as it stands after the day's evaporation. All that arrives together goes the same way, even if that raises the pool above another neighbor.
-- Neighbors or rims that tie for lowest share the water evenly.
+- Neighbors or rims that tie for lowest share the water evenly, as far as whole litres allow. Water that arrives on a rim itself goes to that spot's lowest neighbor.
 - A spot has a current only where its water falls to a lower surface. One that's level with the pool that it feeds is just awash, and gets stone as calm water does.
 - Water that's too little to raise a whole pool by a millimetre counts as stored, but doesn't show as depth.
 - Running water crosses the whole hillside in a day, and doesn't evaporate.

@@ -507,6 +507,34 @@ fn Flow.lift(edit self, cell: Cell) -> Litres {
   replace(edit @loose[cell], 0)
 }
 
+// Takes up the loose water of some cells at one level.
+fn Flow.lift_all(edit self, cells: [Cell]) -> Litres {
+  proved require cells.size > 0, every cell in cells { @level(cell) == @level(cells[0]) }
+  claim @loose.sum() + result == (old @loose).sum()
+  claim every cell in 0..cell_count { @loose[cell] <= (old @loose)[cell] }
+  claim @energy() == (old self).energy() - result * @head(cells[0])
+  claim every area: List<Cell> {
+    if every cell in cells { area.has(cell) == area.has(cells[0]) } {
+      @account(area) == (old self).account(area) - if area.has(cells[0]) { result } else { 0 }
+    }
+  }
+
+  var litres = 0
+  for cell in cells {
+    invariant litres >= 0 and @loose.sum() + litres == (old @loose).sum()
+    invariant @energy() == (old self).energy() - litres * @head(cells[0])
+    invariant every area: List<Cell> {
+      if every c in cells { area.has(c) == area.has(cells[0]) } {
+        @account(area) == (old self).account(area) - if area.has(cells[0]) { litres } else { 0 }
+      }
+    }
+
+    litres += @lift(cell)
+  }
+
+  litres
+}
+
 // The highest water goes first, so that streams have merged before they're followed further.
 fn Flow.settle(edit self) {
   proved require @is_sound()
@@ -556,10 +584,12 @@ fn Flow.move_on(edit self, cell: Cell) {
     grid.all_or_none(flat, area)
   }
 
+  // The flat's water moves as one, so that it's divided only once. A rim's own runs straight on.
+  pooled = litres + @lift_all(flat.filter(member => @steps_down(member).is_empty()))
   outlets = flat.flat_map(member => @steps_down(member))
-  if not outlets.is_empty() { return @share_out(outlets, litres) }
+  if not outlets.is_empty() { return @share_out(outlets, pooled) }
 
-  @fill(flat, litres)
+  @fill(flat, pooled)
 }
 
 // Returns the cells that are connected to `start` at its level. For a pool, that's the water and
@@ -591,7 +621,7 @@ fn Flow.steps_down(self, from: Cell) -> List<Step> {
   steps
 }
 
-// Divides water between steps, as evenly as whole litres allow.
+// Sends water down some steps from one level.
 fn Flow.share_out(edit self, steps: [Step], litres: Litres) {
   require steps.size > 0
   proved require @is_sound(), every step in steps { @is_wet[step.from] and @goes_down(step) }
@@ -606,10 +636,11 @@ fn Flow.share_out(edit self, steps: [Step], litres: Litres) {
     }
   }
 
-  var left = litres
+  shares = shares_of(steps, litres)
+  spec var left: Int = litres
   for at, step in steps {
     invariant @is_sound() and @total() + left == (old self).total() + litres
-    invariant left >= 0 and (at < steps.size or left == 0)
+    invariant left == litres - shares[..at].sum()
     invariant @energy() <= (old self).energy() + (litres - left) * (@head(steps[0].from) - 1)
     invariant @keeps_bodies_of(old self) and @only_spread_from(old self)
     invariant every area: List<Cell> {
@@ -619,8 +650,8 @@ fn Flow.share_out(edit self, steps: [Step], litres: Litres) {
       }
     }
 
-    share = left.ceil_div(steps.size - at)
-    left -= share
+    share = shares[at]
+    spec left -= share
     if share > 0 {
       @runs.push(Run { from: step.from, direction: step.direction, to: step.to, litres: share })
       if grid.is_river(step.to) { @drained += share } else { @pour(step.to, share) }
@@ -628,36 +659,49 @@ fn Flow.share_out(edit self, steps: [Step], litres: Litres) {
   }
 }
 
-// Raises a flat that has no outlet, with `added` and the loose water that's on it. It stops at the
-// lowest rim, and what's left then waits its turn again.
-fn Flow.fill(edit self, flat: [Cell], added: Litres) {
+// Returns the litres for each step. Each rim gets an even share, however many steps it has.
+fn shares_of(steps: [Step], litres: Litres) -> List<Litres> {
+  require steps.size > 0
+  claim result.size == steps.size and result.sum() == litres
+
+  rims = steps.chunks_by(step => step.from)
+  portions = divide(litres, rims.size)
+  var shares = List<Litres>()
+  for at, rim in rims {
+    invariant shares.size == rims[..at].sum(each => each.size)
+    invariant shares.sum() == portions[..at].sum()
+
+    shares += divide(portions[at], rim.size)
+  }
+
+  shares
+}
+
+// Divides water as evenly as whole litres allow.
+fn divide(litres: Litres, count: Size) -> List<Litres> {
+  require count > 0
+  claim result.size == count and result.sum() == litres
+  claim every share in result { litres / count <= share <= litres / count + 1 }
+
+  List.filled_by(count, at => litres / count + if at < litres % count { 1 } else { 0 })
+}
+
+// Raises a flat that has no outlet, with all the water that was loose on it. It stops at the lowest
+// rim, and what's left then waits its turn again.
+fn Flow.fill(edit self, flat: [Cell], litres: Litres) {
   proved require @is_sound(), @is_hollow(flat), every cell in flat { @is_wet[cell] }
   claim (@loose.sum(), @energy(), @waiting.size)
     <= (
-      (old @loose).sum() + added,
-      (old self).energy() + added * (old self).head(flat[0]),
+      (old @loose).sum() + litres,
+      (old self).energy() + litres * (old self).head(flat[0]),
       old @waiting.size,
     )
-  claim @is_sound() and @total() == (old self).total() + added
+  claim @is_sound() and @total() == (old self).total() + litres
   claim @keeps_bodies_of(old self) and @only_spread_from(old self)
   claim every area: List<Cell> {
     if every cell in flat { area.has(cell) == area.has(flat[0]) } {
-      @account(area) == (old self).account(area) + if area.has(flat[0]) { added } else { 0 }
+      @account(area) == (old self).account(area) + if area.has(flat[0]) { litres } else { 0 }
     }
-  }
-
-  var litres = added
-  for cell in flat {
-    invariant litres >= 0 and @total() + litres == (old self).total() + added
-    invariant @energy() == (old self).energy() + (added - litres) * @head(flat[0])
-    invariant every area: List<Cell> {
-      if every c in flat { area.has(c) == area.has(flat[0]) } {
-        @account(area)
-          == (old self).account(area) + if area.has(flat[0]) { added - litres } else { 0 }
-      }
-    }
-
-    litres += @lift(cell)
   }
 
   rise = @room_to_rise(flat, litres / flat.size)
