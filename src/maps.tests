@@ -109,3 +109,13 @@ fn top_marks(hill: Hillside) -> Text {
   map = draw(hill, :plain)
   List.filled_by(width, spot => "{signs_at(map, spot)[2..]}").join("")
 }
+
+test "a spillway at a spring shows on the map" {
+  // These make a hollow at J1, which rust's spring fills until it spills back over the spring.
+  var hill = Hillside(1)
+  hill.plan(hillside.Work { by: :rust, tool: :chip, spot: 9 })
+  hill.plan(hillside.Work { by: :rust, tool: :twig, spot: 9 + width })
+  hill.pass_day(1, [:rust])
+  expect hill.water.spillways().has(Color.rust.spring)
+  expect signs_at(draw(hill, :plain), Color.rust.spring) == ".v&"
+}
