@@ -18,7 +18,7 @@ test "the map fits a terminal, and shows each spot's owner, depth and spillway" 
     expect (signs[1] != ' ') == hill.water.is_wet[spot]
     depth = hill.water.depth[spot]
     if 0 < depth <= 90 { expect signs[1..2] == "{(depth + 9) / 10}" }
-    if spot >= width { expect (signs[2] == '!') == spillways.has(spot) }
+    expect (signs[2] is '!' | '&') == spillways.has(spot)
   }
 }
 
@@ -118,4 +118,26 @@ test "a spillway at a spring shows on the map" {
   hill.pass_day(1, [:rust])
   expect hill.water.spillways().has(Color.rust.spring)
   expect signs_at(draw(hill, :plain), Color.rust.spring) == ".v&"
+}
+
+test "through a season, the map marks every spillway and every spring, and nothing else as one" {
+  var hill = Hillside(each(1..3)), shared_spots = 0
+  for day in 1..=360 {
+    // Each spring gets a dammed hollow beside it now and then.
+    if day % 10 == 0 {
+      spring = Color.all[day / 10 % 6].spring
+      hill.plan(hillside.Work { by: :rust, tool: :chip, spot: spring - 1 })
+      hill.plan(hillside.Work { by: :rust, tool: :twig, spot: spring - 1 + width })
+    }
+
+    hill.pass_day(day, Color.all)
+    (map, spillways) = (draw(hill, :plain), hill.water.spillways())
+    for spot in 0..grid.spot_count {
+      (sign, is_spring) = (signs_at(map, spot)[2], Color.all.any(color => color.spring == spot))
+      expect (sign is '!' | '&', sign is '*' | '&') == (spillways.has(spot), is_spring)
+      if is_spring and spillways.has(spot) { shared_spots += 1 }
+    }
+  }
+
+  expect shared_spots > 0
 }
