@@ -36,7 +36,7 @@ SPEC.md is a short brief. These are the larger things that it leaves open, and w
 - A notch cuts twigs and bedrock as it does stone, but is refused if it would reach the river's level.
 
 ### Moves and seasons
-- A move can be made anywhere, everyone sees it on the map before dawn, and it can't be taken back. A spot takes one move a day, and the first to ask gets it.
+- A move can be made anywhere, everyone sees it on the map before dawn (in place of the spot's other mark), and it can't be taken back. A spot takes one move a day, and the first to ask gets it.
 - Springs are given out from the middle: rust, jade, gold, blue, plum, teal. A player can join on any day before the last.
 - Days pass only while the server runs, and only once somebody has joined. A day that can't be saved doesn't happen.
 - Players who tie for the most spots share the win. The finished hillside is on show for 15 days, and after that only its standings are kept, for one season.

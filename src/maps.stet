@@ -7,7 +7,7 @@ import ./water { Current }
 pub const legend = """
   Stone: a color's letter, or . for bare rock
   Water: 1-9 pool depth in cm (+ is deeper), v < > ^ running, ~ awash
-  Marks: * spring, ! spillway, # twig, t or c a twig or a chip that's due at dawn
+  Marks: * spring, ! spillway, & both, # twig, t or c a twig or chip due at dawn
   """
 
 // With `ansi`, a spot's background has its owner's color too, and is darker under a pool.
@@ -58,7 +58,10 @@ fn mark(hill: Hillside, spot: Spot, is_spillway: Bool) -> Str {
     return if work.tool is :twig { "t" } else { "c" }
   }
 
-  if Color.all.any(color => color.spring == spot) { return "*" }
+  if Color.all.any(color => color.spring == spot) {
+    return if is_spillway { "&" } else { "*" }
+  }
+
   if is_spillway { return "!" }
   if hill.cores[spot].has_bare_twig() { "#" } else { " " }
 }
