@@ -73,6 +73,13 @@ test "a later slip is forgiven" {
   })
 }
 
+test "a newcomer who gets their name wrong and then mistypes isn't sent away" {
+  with_server(() => {
+    expect send("ann", "join Ann Lee") == "Sorry, that command takes other words. Try `help`."
+    expect send("ann", "jion ann") == "Sorry, that isn't a command. Try `help`."
+  })
+}
+
 test "a join that can't be saved isn't confirmed, and can be tried again" {
   with_server(() => {
     _ = join("ann")
