@@ -80,6 +80,18 @@ test "a newcomer who gets their name wrong and then mistypes isn't sent away" {
   })
 }
 
+test "whatever command a client begins with, and however it's answered, a slip is forgiven" {
+  with_server(() => {
+    for verb in ["help", "join", "twig", "chip", "map", "look", "core", "score", "watch", "color"] {
+      for at, words in ["", "a1", "z99", "off", "?", "a1 a2"] {
+        client = "{verb}-{at}"
+        _ = send(client, "{verb} {words}")
+        expect send(client, "hlep") == "Sorry, that isn't a command. Try `help`."
+      }
+    }
+  })
+}
+
 test "a join that can't be saved isn't confirmed, and can be tried again" {
   with_server(() => {
     _ = join("ann")
