@@ -30,7 +30,7 @@ type Session {
   key: KeyHash? = none,
   style: maps.Style = :plain,
   watched: Date? = none,  // The date of the latest map that was sent, while the client is watching.
-  has_sent_command: Bool = false,
+  has_had_reply: Bool = false,
   is_over: Bool = false,
 }
 
@@ -44,7 +44,9 @@ pub fn handle_connection(edit connection: listener.Connection) {
     }
 
     line = session.next_line(edit connection) else continue
-    if session.respond(line) is some(reply) { send(edit connection, reply) }
+    reply = session.respond(line) else continue
+    session.has_had_reply = true
+    send(edit connection, reply)
   }
 }
 
@@ -69,16 +71,12 @@ fn send(edit connection: listener.Connection, message: Str) { connection.send("{
 
 // Returns none for a blank line, which gets no reply.
 fn Session.respond(edit self, line: [u8]) -> Text? {
-  {
-    command = try protocol.parse(line)
-    @has_sent_command = true
-    @run(command)
-  } catch e {
+  @run(try protocol.parse(line)) catch e {
     match e {
       Refusal(reason) => {
         // People mistype, but a client that doesn't even begin with a command may be speaking some
         // other protocol, and its later lines mustn't run.
-        is_stranger = reason is :unknown_command and not @has_sent_command
+        is_stranger = reason is :unknown_command and not @has_had_reply
         @is_over = is_stranger or reason is :wrong_key
         "Sorry, {reason.message}{if @is_over { " Goodbye." } else { "" }}"
       }
