@@ -278,6 +278,34 @@ test "a silent player is sent away as a guest is, once their season is gone" {
   })
 }
 
+test "however a client came to be there, it stays just while it has a spring or is watching" {
+  scenarios.run(main, settings: ["--listen", "127.0.0.1:8090", "--day", "10s"], () => {
+    key = join("ann")
+    var stays = List<(Text, Bool, Bool)>()
+    for login in ["help", "join bo", "resume {key}"] {
+      for watching in ["score", "watch on", "watch on\nwatch off"] {
+        client = "client-{stays.size}"
+        has_spring = send(client, login).starts_with("Welcome")
+        _ = send(client, watching)
+        stays.push((client, has_spring, watching == "watch on"))
+      }
+    }
+
+    // Watchers have to read their maps, so everyone listens, but nobody sends anything.
+    var gone = Set<Text>()
+    for minute in 1..=100 {
+      wait(1m)
+      for (client, has_spring, is_watching) in stays {
+        if not gone.has(client) and write_bytes(client, "", 1ms).is_closed() { gone.add(client) }
+
+        // The next season opens in minute 63.
+        if minute == 60 { expect gone.has(client) == not (has_spring or is_watching) }
+        if minute == 100 { expect gone.has(client) == not is_watching }
+      }
+    }
+  })
+}
+
 test "a watcher who stops reading holds nobody up" {
   with_server(() => {
     _ = join("ann")
