@@ -46,4 +46,4 @@ SPEC.md is a short brief. These are the larger things that it leaves open, and w
 - A name is 1 to 16 ASCII letters or digits. Commands, spots and names ignore case.
 - A key lasts for one season, and works on several connections at once. A lost one can't be replaced, even if the connection broke before it arrived.
 - A connection is closed after a wrong key, a line of over 256 bytes, or a first line that isn't a command.
-- A guest who isn't watching is disconnected after 30 silent minutes. A watcher who falls behind skips to the latest map, and any client that reads nothing of what it's sent for a minute is dropped.
+- A guest who isn't watching is disconnected after 30 silent minutes, and a player becomes a guest when the next season opens. Anyone is disconnected who takes over a minute between the start of a line and its end. A watcher who falls behind skips to the latest map, and any client that reads nothing of what it's sent for a minute is dropped.

@@ -271,8 +271,7 @@ test "a silent guest is sent away, but not a player or a watcher" {
 test "a silent player is sent away as a guest is, once their season is gone" {
   scenarios.run(main, settings: ["--listen", "127.0.0.1:8090", "--day", "10s"], () => {
     _ = join("ann")
-    wait(10s * 374)
-    expect send("ann", "") == ""
+    while not send("guest", "score").starts_with("Season 2") { wait(1m) }
     wait(31m)
     expect send("ann", "") == "Sorry, you've been silent too long. Goodbye."
   })

@@ -50,14 +50,17 @@ pub fn handle_connection(edit connection: listener.Connection) {
   }
 }
 
-// Returns none if the client is watching and there may be a new map for it first.
+// Returns none if a day dawns first, when a watcher is due a map and a player's key may have
+// expired.
 fn Session.next_line(self, edit connection: listener.Connection) -> List<u8>? {
   // It's a slow game, so only a guest who isn't watching is sent away for being silent.
   is_staying = @watched is not none or @player() is not none
   connection.idle_timeout = if is_staying { forever } else { options.idle_timeout }
   connection.mark_idle()  // A shutdown doesn't wait for a connection that is between requests.
 
-  date = @watched else return connection.read_line(max_line_size)
+  if not is_staying { return connection.read_line(max_line_size) }
+
+  date = @watched else database.state().season.date()
   dawn = database.watch(state => state.season.date() != date) catch e {
     Log.line("can't watch for the next day: {e}")
     fail listener.EndReason.aborted
