@@ -5,6 +5,7 @@ import ./grid { Spot }
 import ./hillside { Hillside, Tool, Work }
 import ./players { Effort, KeyHash, Name, Player, days_per_effort }
 import ./refusal { Refusal }
+import ./stone
 
 pub const last_day = 360
 
@@ -48,6 +49,17 @@ pub fn Season.name_of(self, color: Color) -> Name {
 
 // Gives a new player the next free spring.
 pub fn Season.join(edit self, name: Name, key: KeyHash) -> Player fails Refusal {
+  // **Until the season ends, anyone with a new name gets a free spring, which their key opens.**
+  claim succeeds
+    == (old @day < last_day
+      and (old @players).size < colors.color_count
+      and not (old @players).any(player => player.name.equals_no_case_ascii(name)))
+  claim if succeeds {
+    @players == old @players + [result] and result.name == name and result.has_key(key)
+  } else {
+    @players == old @players
+  }
+
   if @is_over() { fail Refusal.season_over }
   if @players.any(player => player.name.equals_no_case_ascii(name)) { fail Refusal.name_taken }
   color = Color.all.get(@players.size) else fail Refusal.no_free_spring
@@ -73,8 +85,9 @@ pub fn Season.make_move(edit self, key: KeyHash, tool: Tool, spot: Spot) -> Effo
     @players == old @players and @hillside.planned == old @hillside.planned
   }
 
-  // A player who has effort can always lay a twig on a free spot, until the season ends.
-  claim if tool is :twig
+  // Until the season ends, a player who has effort can always work on a free spot, unless a notch
+  // there would reach the river.
+  claim if (tool is :twig or stone.top_of((old @hillside.cores)[spot]) > stone.notch_depth)
       and old @day < last_day
       and (old self).player_with(key) is some(player)
       and player.effort > 0
