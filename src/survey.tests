@@ -76,3 +76,22 @@ test "the heights around a spot are under their own columns and rows, and stop a
     " 4   400    401    402    403    404",
   ]
 }
+
+test "by the next dawn, each spot gains the stone that look said, and a new layer has that date" {
+  var hill = Hillside(2)
+  for day in 1..=150 { hill.pass_day(day, Color.all) }
+  var next = copy hill
+  next.pass_day(151, Color.all)
+  expect hill.water.depth.any(depth => depth > 30) and next.water.ground != hill.water.ground
+
+  for spot, core in hill.cores {
+    said = look(hill, spot).cut_text("The water leaves ").1 else "0"
+    millimetres = said.cut(' ').0.to_float() else panic("no figure in {said}")
+    grown = next.cores[spot]
+    gain = 1000 * (grown.height() - core.height()) + grown.crust.sum() - core.crust.sum()
+
+    // The figure is rounded by up to 5 micrometres. When stone sets, so is each color's crust by 1.
+    expect (F64(gain) - 1000.0 * millimetres).abs() <= 11.0
+    if grown.height() > core.height() { expect grown.layers.last()?.last_day == 151 }
+  }
+}

@@ -98,6 +98,13 @@ test "a spillway that also fed its pool has a current of just what spilled" {
   expect water.currents()[spot_named("B19")] == Current { litres: 60, direction: :east, fall: 20 }
 }
 
+test "streams that meet are divided as one" {
+  fork: List<(Str, Int)> = [("B19", 150), ("A19", 140), ("C19", 140), ("A20", 9), ("C20", 9)]
+  ground = carved(fork + [("B17", 170), ("B18", 160)])
+  water = Water(ground).next_day(ground, [spring_at("B17", 1), spring_at("B18", 1)])
+  expect (water.crossing("A19"), water.crossing("C19")) == (1, 1)
+}
+
 fn Water.crossing(self, name: Str) -> Litres { @currents()[spot_named(name)]?.litres else 0 }
 
 test "a rim with two ways down gets no more of a spill than a rim with one" {
