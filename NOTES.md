@@ -6,7 +6,10 @@ SPEC.md is a short brief. These are the larger things that it leaves open, and w
 - **Does a game end?** Here it does. A season lasts 360 days, the most territory wins, and then a new hillside opens with every spring free.
 - **Who supplied a layer that came from mixed water?** Whoever gave the most of its minerals.
 - **Does chipping erase the past?** It uncovers older stone, which can change the owner. But a core sample still lists what was chipped away.
-- **Who may join?** Anyone who can reach the server, until its six springs are taken. Nothing stops one person from taking several.
+- **Who may join?** Anyone who can reach the server, until its six springs are taken. Nothing stops one person from taking several, or all six, and a spring that's left untended isn't freed until the next season. Invitations would stop that.
+- **Should players come before watchers?** They don't. A watcher is never sent away, so enough of them fill the server, and then a player can't connect. The alternative is a limit on watchers who have no spring.
+- **Does a dried puddle leave its color?** For that day it does. Colors mix before evaporation, so a puddle's last litre tints a stream that reaches it, and can outweigh a trickle. The alternative is that its minerals vanish with its water.
+- **Does a restart keep the part of a day that had passed?** No, the day begins again. So a server that restarts more often than `--day` never reaches a dawn. The alternative is to save the time of the next dawn.
 
 ## Rules that must always hold
 1. No water appears or vanishes. All that the springs gave is stored, has evaporated or has drained away.
@@ -27,7 +30,6 @@ SPEC.md is a short brief. These are the larger things that it leaves open, and w
 - Running water crosses the whole hillside in a day, and doesn't evaporate.
 - A spring that nobody has taken is dry. One that's under a pool still flows.
 - All of a pool has the same mix of colors, and so do streams that touch at one level.
-- Colors mix before the day's evaporation, so even a puddle's last litre tints a stream that reaches it that day.
 - Minerals fade by 1% for each step down and each day in a pool, so the fresher of two equal streams supplies more.
 
 ### Stone
