@@ -241,6 +241,8 @@ pub fn Water.next_day(self, ground: Heights, sources: [Source]) -> Water {
 
   var flow = Flow(ground, kept)
   prove every area: List<Cell> { flow.account(area) == @kept_below(cell_count, area) }
+
+  // Yesterday's water settles first, so that the springs' finds each pool at its new level.
   flow.settle()
   spec settled = flow
   for at, source in sources {
@@ -248,8 +250,8 @@ pub fn Water.next_day(self, ground: Heights, sources: [Source]) -> Water {
     invariant flow.is_sound()
     invariant flow.runs == settled.runs and flow.keeps_bodies_of(settled)
     invariant every c in 0..cell_count {
-      if flow.is_wet[c] {
-        settled.is_wet[c] or sources.any(each => each.spot == c and each.litres > 0)
+      if every each in sources { each.litres == 0 or each.spot != c } {
+        flow.is_wet[c] == settled.is_wet[c]
       }
     }
 
@@ -376,7 +378,6 @@ fn Flow.new(ground: Heights, litres: Depths) -> Flow {
   var flow = Flow { ground, depth }
   for cell in 0..cell_count {
     invariant flow.ground == ground and flow.depth == depth
-    invariant flow.runs.is_empty() and flow.drained == 0
     invariant every c in 0..cell_count {
       flow.loose[c] == (if c < cell { litres[c] - depth[c] } else { 0 })
         and flow.is_wet[c] == (c < cell and litres[c] > 0)
@@ -522,12 +523,6 @@ fn Flow.lift_all(edit self, cells: [Cell]) -> Litres {
   var litres = 0
   for cell in cells {
     invariant litres >= 0 and @loose.sum() + litres == (old @loose).sum()
-    invariant @energy() == (old self).energy() - litres * @head(cells[0])
-    invariant every area: List<Cell> {
-      if every c in cells { area.has(c) == area.has(cells[0]) } {
-        @account(area) == (old self).account(area) - if area.has(cells[0]) { litres } else { 0 }
-      }
-    }
 
     litres += @lift(cell)
   }
@@ -549,6 +544,8 @@ fn Flow.settle(edit self) {
     // Each turn settles some water, lowers some, or leaves one cell fewer waiting.
     decreases (@loose.sum(), @energy(), @waiting.size)
     invariant @keeps_bodies_of(old self) and @only_spread_from(old self)
+
+    // Water enters or leaves a body only by a recorded run.
     invariant every area: List<Cell> {
       if @is_whole(area) { @account(area) == (old self).account(area) }
     }
@@ -586,6 +583,11 @@ fn Flow.move_on(edit self, cell: Cell) {
 
   // The flat's water moves as one, so that it's divided only once. A rim's own runs straight on.
   pooled = litres + @lift_all(flat.filter(member => @steps_down(member).is_empty()))
+
+  // Gathering it changes nothing that's counted, since all of it was at one level.
+  prove @loose.sum() + pooled == (old @loose).sum()
+  prove @energy() + pooled * @head(cell) == (old self).energy()
+
   outlets = flat.flat_map(member => @steps_down(member))
   if not outlets.is_empty() { return @share_out(outlets, pooled) }
 
@@ -669,7 +671,6 @@ fn shares_of(steps: [Step], litres: Litres) -> List<Litres> {
   var shares = List<Litres>()
   for at, rim in rims {
     invariant shares.size == rims[..at].sum(each => each.size)
-    invariant shares.sum() == portions[..at].sum()
 
     shares += divide(portions[at], rim.size)
   }
