@@ -3,6 +3,7 @@ import tasks
 import server/scenarios {
   checkpoint, power_loss, send_sigterm, set_disk_fault, start, wait, write_bytes,
 }
+import ./maps
 
 with scenarios
 
@@ -384,5 +385,96 @@ test "a connection that resumes another key spends only that player's effort" {
     score = send("guest", "score")
     expect score.lines()[1].contains("ann") and score.lines()[1].ends_with("4 effort")
     expect score.lines()[2].contains("bo") and score.lines()[2].ends_with("3 effort")
+  })
+}
+
+const no_place = "Sorry, too many people are watching. You can still use `map`."
+
+// Sends `watch on`, and returns whether that got the map. The only other answer is the refusal.
+fn can_watch(client: Str) -> Bool {
+  reply = send(client, "watch on")
+  expect reply == no_place or is_map(reply)
+  reply != no_place
+}
+
+fn is_map(message: Str) -> Bool {
+  message.starts_with("Season ") and message.ends_with(maps.legend)
+}
+
+// Returns the names of their connections.
+fn add_watchers(count: Size) -> List<Text> {
+  watchers = List.filled_by(count, i => "watcher-{i}")
+  for watcher in watchers { expect can_watch(watcher) }
+  watchers
+}
+
+test "32 guests can watch, each counts once, and a player needs no place" {
+  with_server(() => {
+    watchers = add_watchers(32)
+    expect can_watch(watchers[0])
+    expect not can_watch("Ann")
+    expect is_map(send("Ann", "map"))
+    _ = join("Ann")
+    expect can_watch("Ann")
+    expect not can_watch("late")
+  })
+}
+
+test "a place is freed when its watcher stops, quits, hangs up, is sent away or joins" {
+  with_server(() => {
+    watchers = add_watchers(32)
+    _ = send(watchers[0], "watch off")
+    _ = send(watchers[1], "quit")
+    scenarios.close(watchers[2])
+    _ = send(watchers[3], "x".repeat(300))
+    _ = send(watchers[4], "join Ann")
+    for i in 0..6 { expect can_watch("late-{i}") == (i < 5) }
+  })
+}
+
+test "when five guests ask for the last place at once, one gets it" {
+  with_server(() => {
+    _ = add_watchers(31)
+    answers = simulate(only: [], () => tasks.map_index(5, i => can_watch("late-{i}")))
+    expect answers.count(has_place => has_place) == 1
+  })
+}
+
+// Returns what has arrived on a connection, without sending anything.
+fn listen(connection: Str) -> Text {
+  write_bytes(connection, "", 1ms).bytes().utf8_lossy().trim_end()
+}
+
+test "when a season opens, a player who was watching needs a place, or is refused once" {
+  scenarios.run(main, settings: ["--listen", "127.0.0.1:8090", "--day", "10s"], () => {
+    names: List<Text> = ["Ann", "Bo"]
+    for name in names {
+      _ = join(name)
+      expect can_watch(name)
+    }
+
+    // Everyone reads their maps until the season is over.
+    guests = add_watchers(31)
+    while not send("guest", "score").starts_with("Season 1 is over.") {
+      wait(1m)
+      for client in names + guests { _ = listen(client) }
+    }
+
+    wait(3m)
+    for guest in guests { expect listen(guest).count("Season 2") == 1 }
+    heard = names.map(name => listen(name))
+    refused = heard.find_where(text => text.ends_with(no_place)) else panic("nobody was refused")
+    for seat, text in heard {
+      expect (text.count("Sorry"), text.count("Season 2"))
+        == if seat == refused { (1, 0) } else { (0, 1) }
+    }
+
+    _ = join("Cy")
+    wait(1m)
+    expect listen(names[1 - refused]).starts_with("Season 2, day 1 of")
+    expect listen(names[refused]) == ""
+    _ = join(names[refused])
+    wait(1m)
+    expect listen(names[refused]) == ""
   })
 }
