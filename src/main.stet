@@ -19,11 +19,11 @@ data Options is cli.Cli {
   day: DayLength = 20s,  // how long a day on the hillside takes
 }
 
-fn serve(options: Options) {
+fn serve(options: Options, limits: listener.Options) {
   has_listened = listener.serve(
     options.listen.host,
     options.listen.port,
-    talk.options,
+    limits,
     port => Console.line("listening on {options.listen.line_with_port(port)}"),
     connection => talk.handle_connection(edit connection),
     talk.send_goodbye,
@@ -32,13 +32,15 @@ fn serve(options: Options) {
   if not has_listened { tasks.quit(1) }
 }
 
-// The exit code is 2 for a bad option, 3 if the data is in use, 4 if it's damaged, and 1 for any
-// other failure.
-fn main() {
+fn run(limits: listener.Options) {
   system.private_file_modes()  // so that this machine's other users can't read what it saves
   options = cli.read<Options>("terraces")
   folder: Path = options.data?.path() else "data"
   with saved_state.Store = database.open_in(folder, saved_state.Options {}) {
-    database.upkeep().run(() => serve(options))
+    database.upkeep().run(() => serve(options, limits))
   }
 }
+
+// The exit code is 2 for a bad option, 3 if the data is in use, 4 if it's damaged, and 1 for any
+// other failure.
+fn main() { run(talk.options) }

@@ -478,3 +478,133 @@ test "when a season opens, a player who was watching needs a place, or is refuse
     expect listen(names[refused]) == ""
   })
 }
+
+type Visitor = Int where 0 <= it < 4
+type Action = watch_on | watch_off | join | bad_join | resume | bad_key | quit | hang_up | long_line
+type Actions = List<(Visitor, Action)> where it.size <= 16
+
+data Visit { is_player: Bool = false, is_watching: Bool = false }
+
+fn is_watching_guest(visit: Visit) -> Bool { visit.is_watching and not visit.is_player }
+
+test "whatever visitors do, a guest can watch just while fewer than 32 do" (actions: Actions) {
+  scenarios.run(main, settings: ["--listen", "127.0.0.1:8090", "--day", "10m"], () => {
+    key = join("ann")
+
+    // The first two visitors begin with the last two places.
+    others = add_watchers(30)
+    var visits = List.filled_by(4, i => Visit { is_watching: can_watch("visitor-{i}") })
+    for step, (visitor, action) in actions {
+      client = "visitor-{visitor}"
+      has_room = others.size + visits.count(is_watching_guest) < 32
+      edit visit = visits[visitor]
+      match action {
+        :watch_on => {
+          visit.is_watching = visit.is_watching or visit.is_player or has_room
+          expect can_watch(client) == visit.is_watching
+        }
+        :watch_off => {
+          _ = send(client, "watch off")
+          visit.is_watching = false
+        }
+        :join => if send(client, "join p{step}").starts_with("Welcome") { visit.is_player = true }
+        :bad_join => expect send(client, "join ann").starts_with("Sorry")
+        :resume => visit.is_player = send(client, "resume {key}").starts_with("Welcome")
+        :bad_key => _ = send(client, "resume 00")
+        :quit => _ = send(client, "quit")
+        :hang_up => _ = write_bytes(client, "sco", 1ms)
+        :long_line => _ = send(client, "x".repeat(300))
+      }
+
+      if action is :bad_key | :quit | :hang_up | :long_line {
+        scenarios.close(client)
+        visit = Visit {}
+      }
+    }
+
+    taken = others.size + visits.count(is_watching_guest)
+    for i in 0..3 { expect can_watch("late-{i}") == (taken + i < 32) }
+    wait(10m)
+    for i, visit in visits { expect is_map(listen("visitor-{i}")) == visit.is_watching }
+  })
+}
+
+test "a place is freed when its watcher is dropped for not reading, or for half a line" {
+  scenarios.run(main, settings: ["--listen", "127.0.0.1:8090", "--day", "1s"], () => {
+    watchers = add_watchers(32)
+    if each(true, false) {
+      _ = join("ann")  // Days begin to pass, and nobody reads their maps.
+    } else {
+      for watcher in watchers { _ = write_bytes(watcher, "sco", 1ms) }
+    }
+
+    expect not can_watch("early")
+    wait(3m)
+    for i in 0..33 { expect can_watch("late-{i}") == (i < 32) }
+  })
+}
+
+const server_full = "Sorry, the server is full. Goodbye."
+
+// Runs a server that has room for just two connections.
+fn with_small_server(scenario: fn()) {
+  scenarios.run(small_main, settings: ["--listen", "127.0.0.1:8090", "--day", "1s"], scenario)
+}
+
+fn small_main() -> u8 {
+  run(listener.Options { ..talk.options, max_connections: 2 }) catch _ { return 1 }
+  0
+}
+
+// Returns whether a newcomer gets in, and checks that just then `client` was told why it's out.
+fn gives_way(client: Str) -> Bool {
+  is_admitted = send("newcomer", "help") != server_full
+  last = write_bytes(client, "", 1ms)
+  expect last.is_closed() == is_admitted
+  expect last.bytes().ends_with(". Goodbye.\n\n") == is_admitted
+  scenarios.close("newcomer")
+  is_admitted
+}
+
+test "whatever a silent client last said, it gives way unless it has a spring or is watching" {
+  with_small_server(() => {
+    key = join("ann")
+    login = each("", "map\n", "join ann\n", "join bo\n", "resume {key}\n")
+    watching = each("", "watch on\n", "watch on\nwatch off\n")
+    _ = write_bytes("client", "{login}{watching}{each("", "sco")}", 1ms)
+    stays = login == "join bo\n" or login.starts_with("resume") or watching == "watch on\n"
+
+    wait(4s)
+    expect not gives_way("client")
+    wait(5s)
+    expect gives_way("client") == not stays
+    expect send("ann", "twig a1").starts_with("At dawn")
+  })
+}
+
+test "last season's silent player gives way, unless they're watching" {
+  with_small_server(() => {
+    _ = join("ann")
+    is_watching = each(true, false)
+    if is_watching { expect can_watch("ann") }
+    for _ in 0..38 {
+      wait(10s)
+      _ = listen("ann")
+    }
+
+    expect send("bo", "join bo").starts_with("Welcome, bo. You tend the rust spring")
+    wait(5s)
+    expect gives_way("ann") == not is_watching
+  })
+}
+
+test "a silent client that doesn't read its replies keeps its room only as a player or watcher" {
+  with_small_server(() => {
+    _ = join("ann")
+    first_line = each("help", "join bo", "watch on")
+    _ = send("client", first_line)
+    _ = scenarios.write_bytes_until("client", "map\n".repeat(200), 0s, _ => true)
+    wait(10s)
+    expect (send("newcomer", "help") == server_full) == (first_line != "help")
+  })
+}
