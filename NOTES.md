@@ -7,7 +7,6 @@ SPEC.md is a short brief. These are the larger things that it leaves open, and w
 - **Who supplied a layer that came from mixed water?** Whoever gave the most of its minerals.
 - **Does chipping erase the past?** It uncovers older stone, which can change the owner. But a core sample still lists what was chipped away.
 - **Who may join?** Anyone who can reach the server, until its six springs are taken. Nothing stops one person from taking several, or all six, and a spring that's left untended isn't freed until the next season. Invitations would stop that.
-- **Should players come before watchers?** They don't. A watcher is never sent away, so enough of them fill the server, and then a player can't connect. The alternative is a limit on watchers who have no spring.
 - **Does a dried puddle leave its color?** For that day it does. Colors mix before evaporation, so a puddle's last litre tints a stream that reaches it, and can outweigh a trickle. The alternative is that its minerals vanish with its water.
 - **Does a restart keep the part of a day that had passed?** No, the day begins again. So a server that restarts more often than `--day` never reaches a dawn. The alternative is to save the time of the next dawn.
 
@@ -19,6 +18,7 @@ SPEC.md is a short brief. These are the larger things that it leaves open, and w
 5. Thinner water never leaves less stone than thicker water with the same minerals.
 6. Only I can spend my effort, and nobody gets a move without paying for it.
 7. Once the server has confirmed my spring or my move, a crash doesn't lose it.
+8. No more than 32 guests watch at once, and no place is ever lost, however its watcher leaves. A guest is a connection that tends no spring this season.
 
 ## Other rules that a player would notice
 ### Water
@@ -48,4 +48,6 @@ SPEC.md is a short brief. These are the larger things that it leaves open, and w
 - A name is 1 to 16 ASCII letters or digits. Commands, spots and names ignore case.
 - A key lasts for one season, and works on several connections at once. A lost one can't be replaced, even if the connection broke before it arrived.
 - A connection is closed after a wrong key, a line of over 256 bytes, or a first line that isn't a command.
+- A watching guest's place is freed by `watch off`, by a successful `join` or `resume` (after which they go on watching), and by the connection ending. A guest who was refused a place isn't given one later, unless they ask again.
+- When a season opens, a player who was watching takes a free place. If there's none, they're refused once, and stop watching.
 - A guest who isn't watching is disconnected after 30 silent minutes, and a player becomes a guest when the next season opens. Anyone is disconnected who takes over a minute between the start of a line and its end. A watcher who falls behind skips to the latest map, and any client that reads nothing of what it's sent for a minute is dropped.

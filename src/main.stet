@@ -8,6 +8,7 @@ import tasks
 import server/listener
 import server/saved_state
 import ./days
+import ./gallery { Gallery, Places }
 import ./state { database }
 import ./talk
 
@@ -36,7 +37,7 @@ fn run(limits: listener.Options) {
   system.private_file_modes()  // so that this machine's other users can't read what it saves
   options = cli.read<Options>("terraces")
   folder: Path = options.data?.path() else "data"
-  with saved_state.Store = database.open_in(folder, saved_state.Options {}) {
+  with saved_state.Store = database.open_in(folder, saved_state.Options {}), Gallery = Places() {
     database.upkeep().run(() => serve(options, limits))
   }
 }

@@ -14,4 +14,5 @@ pub table Refusal | message: Str {
   spot_busy       | "someone is already working there today."
   too_low         | "a notch there would reach the level of the river."
   season_over     | "this season is over. `score` says when the next one opens."
+  no_free_place   | "too many people are watching. You can still use `map`."
 }

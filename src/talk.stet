@@ -5,6 +5,7 @@ import error
 import net
 import server/listener
 import server/rules
+import ./gallery { Gallery, Place }
 import ./grid { Spot }
 import ./hillside { Tool }
 import ./maps
@@ -30,9 +31,12 @@ type Session {
   key: KeyHash? = none,
   style: maps.Style = :plain,
   watched: Date? = none,  // The date of the latest map that was sent, while the client is watching.
+  place: Place? = none,   // A guest needs one to watch, and a player doesn't.
   has_had_reply: Bool = false,
   is_over: Bool = false,
 }
+  // Nobody keeps a place who isn't watching.
+  claim @place is none or @watched is not none
 
 pub fn handle_connection(edit connection: listener.Connection) {
   var session = Session {}
@@ -40,7 +44,7 @@ pub fn handle_connection(edit connection: listener.Connection) {
   while not session.is_over {
     // A client that falls behind skips to the latest map, so it needs no outbox.
     if session.watched is some(date) and date != database.state().season.date() {
-      send(edit connection, session.watch())
+      send(edit connection, session.watch() catch reason { session.refuse(reason) })
     }
 
     line = session.next_line(edit connection) else continue
@@ -76,13 +80,7 @@ fn send(edit connection: listener.Connection, message: Str) { connection.send("{
 fn Session.respond(edit self, line: [u8]) -> Text? {
   @run(try protocol.parse(line)) catch e {
     match e {
-      Refusal(reason) => {
-        // People mistype, but a client that doesn't even begin with a command may be speaking some
-        // other protocol, and its later lines mustn't run.
-        is_stranger = reason is :unknown_command and not @has_had_reply
-        @is_over = is_stranger or reason is :wrong_key
-        "Sorry, {reason.message}{if @is_over { " Goodbye." } else { "" }}"
-      }
+      Refusal(reason) => @refuse(reason)
       error.Error(failure) => {
         Log.line("can't save a change: {failure}")
         if failure.had_no_effect() {
@@ -95,6 +93,14 @@ fn Session.respond(edit self, line: [u8]) -> Text? {
   }
 }
 
+fn Session.refuse(edit self, reason: Refusal) -> Text {
+  // People mistype, but a client that doesn't even begin with a command may be speaking some other
+  // protocol, and its later lines mustn't run.
+  is_stranger = reason is :unknown_command and not @has_had_reply
+  @is_over = is_stranger or reason is :wrong_key
+  "Sorry, {reason.message}{if @is_over { " Goodbye." } else { "" }}"
+}
+
 fn Session.run(edit self, command: Command) -> Text {
   match command {
     :help => protocol.help
@@ -104,6 +110,7 @@ fn Session.run(edit self, command: Command) -> Text {
     :query(query) => reports.answer(database.state().season, query, @style)
     :watch(true) => @watch()
     :watch(false) => {
+      @place = none
       @watched = none
       "You aren't watching."
     }
@@ -118,8 +125,14 @@ fn Session.run(edit self, command: Command) -> Text {
   }
 }
 
-// Returns today's map, and waits for the next.
-fn Session.watch(edit self) -> Text {
+// Returns today's map, and waits for the next. This runs at each dawn too, since a player who's
+// watching becomes a guest when the next season opens.
+fn Session.watch(edit self) -> Text fails Refusal {
+  if @place is none and @player() is none {
+    @watched = none
+    @place = Gallery.occupy() else fail Refusal.no_free_place
+  }
+
   state = database.state()
   @watched = state.season.date()
   reports.answer(state.season, :map, @style)
@@ -143,14 +156,19 @@ fn Session.join(edit self, name: Name) -> Text {
     return "Sorry, the server can't tell whether that was saved. To find out, try: resume {key}"
   }
 
-  @key = hash
+  @become_player(hash)
   "{welcome(player)}\nKeep this line, which is the only way back to it: resume {key}"
 }
 
 fn Session.resume(edit self, key: KeyHash) -> Text {
   player = database.state().season.player_with(key) else fail Refusal.wrong_key
-  @key = key
+  @become_player(key)
   welcome(player)
+}
+
+fn Session.become_player(edit self, key: KeyHash) {
+  @key = key
+  @place = none
 }
 
 fn make_move(key: KeyHash, tool: Tool, spot: Spot) -> Text {

@@ -34,11 +34,19 @@ def play_season():
     watchers = [Client() for _ in range(200)]
     for watcher in watchers:
         watcher.ask("color on")
-        watcher.ask("watch on")
+
+    for watcher in watchers[:32]:
+        assert watcher.ask("watch on").startswith("Season 1")
 
     players = [Client() for _ in range(6)]
     for seat, player in enumerate(players):
-        assert player.ask(f"join player{seat}").startswith("Welcome")
+        welcome = player.ask(f"join player{seat}")
+        assert welcome.startswith("Welcome")
+
+    # Only 32 guests can watch, so the rest borrow a player's key.
+    for watcher in watchers[32:]:
+        watcher.ask(f"resume {welcome.split()[-1]}")
+        assert watcher.ask("watch on").startswith("Season 1")
 
     rng = random.Random(1)
     spots = [f"{column}{row}" for column in "ABCDEFGHIJKLMNOPQRSTUVWXY" for row in range(1, 21)]
