@@ -19,6 +19,7 @@ SPEC.md is a short brief. These are the larger things that it leaves open, and w
 6. Only I can spend my effort, and nobody gets a move without paying for it.
 7. Once the server has confirmed my spring or my move, a crash doesn't lose it.
 8. No more than 32 guests watch at once, and no place is ever lost, however its watcher leaves. A guest is a connection that tends no spring this season.
+9. Guests who only watch or sit silent never keep me from my spring.
 
 ## Other rules that a player would notice
 ### Water
@@ -50,4 +51,5 @@ SPEC.md is a short brief. These are the larger things that it leaves open, and w
 - A connection is closed after a wrong key, a line of over 256 bytes, or a first line that isn't a command.
 - A watching guest's place is freed by `watch off`, by a successful `join` or `resume` (after which they go on watching), and by the connection ending. A guest who was refused a place isn't given one later, unless they ask again.
 - When a season opens, a player who was watching takes a free place. If there's none, they're refused once, and stop watching.
-- A guest who isn't watching is disconnected after 30 silent minutes, and a player becomes a guest when the next season opens. Anyone is disconnected who takes over a minute between the start of a line and its end. A watcher who falls behind skips to the latest map, and any client that reads nothing of what it's sent for a minute is dropped.
+- A guest who gives way to a newcomer is told that they've been silent too long, or, partway through a line, that the server is full. Taking over 5 seconds to finish a line counts as silence.
+- A guest who isn't watching is disconnected after 30 silent minutes, and a player becomes a guest when the next season opens. Anyone is disconnected who takes over a minute between the start of a line and its end. A watcher who falls behind skips to the latest map, and any client that reads nothing of what it's sent for a minute is dropped, or for 9 seconds if it's a guest who isn't watching. That time only starts once the network's buffers are full.

@@ -25,6 +25,11 @@ pub const options: listener.Options = listener.Options {
   files_per_connection: 0,
 }
 
+// The listener only evicts a client that it's waiting to read from. So a guest who leaves the
+// server waiting to write has to time out within the same 10 seconds, and the listener may add one
+// to this.
+const guest_write_timeout = 9s
+
 const greeting = "The Overflowing Terraces. Type `help`, or `join NAME` to tend a spring."
 
 type Session {
@@ -57,9 +62,12 @@ pub fn handle_connection(edit connection: listener.Connection) {
 // Returns none if a day dawns first, when a watcher is due a map and a player's key may have
 // expired.
 fn Session.next_line(self, edit connection: listener.Connection) -> List<u8>? {
-  // It's a slow game, so only a guest who isn't watching is sent away for being silent.
+  // It's a slow game, so only a guest who isn't watching is sent away for being silent. A full
+  // server does that after 5 to 10 seconds, to make room for a newcomer.
   is_staying = @watched is not none or @player() is not none
   connection.idle_timeout = if is_staying { forever } else { options.idle_timeout }
+  connection.evict_when_full = if is_staying { :never } else { :any_idle }
+  connection.write_timeout = if is_staying { options.write_timeout } else { guest_write_timeout }
   connection.mark_idle()  // A shutdown doesn't wait for a connection that is between requests.
 
   if not is_staying { return connection.read_line(max_line_size) }
