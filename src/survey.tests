@@ -95,3 +95,14 @@ test "by the next dawn, each spot gains the stone that look said, and a new laye
     if grown.height() > core.height() { expect grown.layers.last()?.last_day == 151 }
   }
 }
+
+test "a color that has faded to 0% isn't listed" {
+  var hill = Hillside(1)
+  spot = grid.parse_spot("J8") else panic("that's a spot")
+  for day in 1..=39 { hill.pass_day(day, [:rust, :jade]) }
+  expect look(hill, spot).contains("The water leaves 0.08 mm of stone a day: rust 99%, jade 1%.")
+
+  hill.pass_day(40, [:rust, :jade])
+  expect look(hill, spot).contains("Its next stone is 83% formed: rust 76%, jade 24%.")
+  expect look(hill, spot).contains("The water leaves 0.08 mm of stone a day: rust 100%.")
+}
