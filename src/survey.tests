@@ -106,3 +106,26 @@ test "a color that has faded to 0% isn't listed" {
   expect look(hill, spot).contains("Its next stone is 83% formed: rust 76%, jade 24%.")
   expect look(hill, spot).contains("The water leaves 0.08 mm of stone a day: rust 100%.")
 }
+
+test "a mix lists just the colors that round to 1% or more, each at its share of the whole" (
+  amounts: [u8; 6],
+  strongest: Color,
+  extra: u16,
+) {
+  var mix = colors.no_minerals
+  for at, amount in amounts { mix[at] = amount }
+  mix[Int(strongest)] += Int(extra) + 1
+
+  text = shares(mix)
+  for color in Color.all {
+    percent = (F64(100 * mix[Int(color)]) / F64(mix.sum())).round()
+    expect text.contains(color.name) == (percent >= 1.0)
+    if percent >= 1.0 { expect text.contains("{color.name} {percent}%") }
+  }
+}
+
+test "half a percent rounds up, and a color that's left out still counts in the whole" {
+  expect shares([199, 1, 0, 0, 0, 0]) == "rust 100%, jade 1%"
+  expect shares([200, 1, 0, 0, 0, 0]) == "rust 100%"
+  expect shares([980, 4, 4, 4, 4, 4]) == "rust 98%"
+}
