@@ -35,6 +35,7 @@ SPEC.md is a short brief. These are the larger things that it leaves open, and w
 
 ### Stone
 - Stone sets 4 mm at a time. If colors tie for the most of it, the spot's owner keeps it if they're among them, and otherwise whoever joined first takes it.
+- `look` leaves out a color whose share of the water, or of the next stone, rounds to 0%. That color still counts, so the shares shown needn't add up to 100%.
 - A twig or a notch clears the crust that hadn't yet set there.
 - A notch cuts twigs and bedrock as it does stone, but is refused if it would reach the river's level.
 

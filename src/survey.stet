@@ -52,14 +52,19 @@ fn describe_pool(water: Water, spot: Spot) -> Text {
   "The pool covers {size}, and {spill}."
 }
 
-// Lists the colors in a mix, from the strongest. The percentages are rounded to the nearest.
+// Lists the colors in a mix, from the strongest, apart from any whose share rounds to 0%.
 fn shares(mix: Minerals) -> Text {
-  total = mix.sum()
   Color.all
-    .filter(color => mix[Int(color)] > 0)
+    .filter(color => percent_of(mix, color) > 0)
     .sorted_by(color => -mix[Int(color)])
-    .map(color => "{color.name} {(100 * mix[Int(color)] + total / 2) / total}%")
+    .map(color => "{color.name} {percent_of(mix, color)}%")
     .join(", ")
+}
+
+// Rounds to the nearest.
+fn percent_of(mix: Minerals, color: Color) -> Int {
+  total = mix.sum()
+  (100 * mix[Int(color)] + total / 2) / total
 }
 
 const reach = 3
