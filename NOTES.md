@@ -1,14 +1,18 @@
 # Notes
 
 ## Open questions about the spec
-SPEC.md is a short brief. These are the larger things that it leaves open, and what was decided.
+- **Should a guest who reads nothing be dropped early even when there's room?** They are, after 9 seconds and with no goodbye, if they aren't watching and have asked for more than the network's buffers hold. The listener can't make such a guest give way, so with the usual minute they could keep a player out.
+- **May a guest give way in under 5 seconds?** Only one who hasn't finished a first line, when a full server has more than three such new connections. The listener does that so that a flood of silent connections can't keep a player out.
 
-- **Does a game end?** Here it does. A season lasts 360 days, the most territory wins, and then a new hillside opens with every spring free.
-- **Who supplied a layer that came from mixed water?** Whoever gave the most of its minerals.
-- **Does chipping erase the past?** It uncovers older stone, which can change the owner. But a core sample still lists what was chipped away.
-- **Who may join?** Anyone who can reach the server, until its six springs are taken. Nothing stops one person from taking several, or all six, and a spring that's left untended isn't freed until the next season. Invitations would stop that.
-- **Does a dried puddle leave its color?** For that day it does. Colors mix before evaporation, so a puddle's last litre tints a stream that reaches it, and can outweigh a trickle. The alternative is that its minerals vanish with its water.
-- **Does a restart keep the part of a day that had passed?** No, the day begins again. So a server that restarts more often than `--day` never reaches a dawn. The alternative is to save the time of the next dawn.
+### Decided
+SPEC.md is a short brief, and the owner has settled these.
+
+- **A game ends.** A season lasts 360 days, the most territory wins, and then a new hillside opens with every spring free.
+- **A layer that came from mixed water was supplied by whoever gave the most of its minerals.**
+- **Chipping doesn't erase the past.** It uncovers older stone, which can change the owner. But a core sample still lists what was chipped away.
+- **Anyone may join, even several times,** until the six springs are taken. A spring that's left untended isn't freed until the next season.
+- **A dried puddle leaves its color for that day.** Colors mix before evaporation, so a puddle's last litre tints a stream that reaches it, and can outweigh a trickle.
+- **A restart begins the day again.** So a server that restarts more often than `--day` never reaches a dawn.
 
 ## Rules that must always hold
 1. No water appears or vanishes. All that the springs gave is stored, has evaporated or has drained away.
@@ -52,5 +56,5 @@ SPEC.md is a short brief. These are the larger things that it leaves open, and w
 - A connection is closed after a wrong key, a line of over 256 bytes, or a first line that isn't a command.
 - A watching guest's place is freed by `watch off`, by a successful `join` or `resume` (after which they go on watching), and by the connection ending. A guest who was refused a place isn't given one later, unless they ask again.
 - When a season opens, a player who was watching takes a free place. If there's none, they're refused once, and stop watching.
-- A guest who gives way to a newcomer is told that they've been silent too long, or, partway through a line, that the server is full. Taking over 5 seconds to finish a line counts as silence.
+- On a full server, a guest who isn't watching gives way to a newcomer after 10 silent seconds, and may after 5. They're told that they've been silent too long, or, if they haven't finished a line, that the server is full. Taking over 5 seconds to finish a line counts as silence.
 - A guest who isn't watching is disconnected after 30 silent minutes, and a player becomes a guest when the next season opens. Anyone is disconnected who takes over a minute between the start of a line and its end. A watcher who falls behind skips to the latest map, and any client that reads nothing of what it's sent for a minute is dropped, or for 9 seconds if it's a guest who isn't watching. That time only starts once the network's buffers are full.
