@@ -1,8 +1,7 @@
 # Notes
 
 ## Open questions about the spec
-- **Should a guest who reads nothing be dropped early even when there's room?** They are, after 9 seconds and with no goodbye, if they aren't watching and have asked for more than the network's buffers hold. The listener can't make such a guest give way, so with the usual minute they could keep a player out.
-- **May a guest give way in under 5 seconds?** Only one who hasn't finished a first line, when a full server has more than three such new connections. The listener does that so that a flood of silent connections can't keep a player out.
+None.
 
 ### Decided
 SPEC.md is a short brief, and the owner has settled these.
@@ -13,6 +12,8 @@ SPEC.md is a short brief, and the owner has settled these.
 - **Anyone may join, even several times,** until the six springs are taken. A spring that's left untended isn't freed until the next season.
 - **A dried puddle leaves its color for that day.** Colors mix before evaporation, so a puddle's last litre tints a stream that reaches it, and can outweigh a trickle.
 - **A restart begins the day again.** So a server that restarts more often than `--day` never reaches a dawn.
+- **A guest who reads nothing may be dropped after 9 seconds,** with no goodbye and even when there's room, if they aren't watching and have asked for more than the network's buffers hold.
+- **A guest who hasn't finished a first line may give way in under 5 seconds,** when a full server has more than three such new connections.
 
 ## Rules that must always hold
 1. No water appears or vanishes. All that the springs gave is stored, has evaporated or has drained away.
@@ -24,6 +25,10 @@ SPEC.md is a short brief, and the owner has settled these.
 7. Once the server has confirmed my spring or my move, a crash doesn't lose it.
 8. No more than 32 guests watch at once, and no place is ever lost, however its watcher leaves. A guest is a connection that tends no spring this season.
 9. Guests who only watch or sit silent never keep me from my spring.
+10. A forecast comes true. If just its moves are made that day, and nobody joins or moves again, the map and everyone's spots on its day are exactly as it showed.
+11. Trying never changes the game, or anything that anybody is told afterward.
+12. A `do` is made and paid for whole or not at all, even if it meets a rival's move, a dawn or a crash.
+13. Twenty clients repeating `try 60` don't stop the dawns, or keep my move waiting over two seconds.
 
 ## Other rules that a player would notice
 ### Water
@@ -49,6 +54,13 @@ SPEC.md is a short brief, and the owner has settled these.
 - Days pass only while the server runs, and only once somebody has joined. A day that can't be saved doesn't happen.
 - Players who tie for the most spots share the win. The finished hillside is on show for 15 days, and after that only its standings are kept, for one season.
 - Each season's number decides its hillside, so season 1 is the same on every server.
+
+### Plans and forecasts
+- A forecast starts from the game as it was saved when the server took up the command, with everyone's moves that were due. It holds no spot for me, and a dawn or a rival's move may come before its reply does.
+- A forecast that would pass day 360 is for day 360.
+- A forecast lists the players in the order of that day's `score`, and the spots that I gain or lose by row, then column.
+- `try` and `do` give the first of these refusals that applies: the wrong words (which includes over 10 moves), DAYS that isn't digits worth 1 to 60, a bad spot, moves from someone with no spring, nobody having joined, the season being over, too little effort (only for `do`), and the first move from the left that can't be made.
+- That move's refusal names its spot, and says that it's in the plan twice, or else that someone is working there (even if that's me), or else that a notch would reach the river.
 
 ### Connections
 - A name is 1 to 16 ASCII letters or digits. Commands, spots and names ignore case.
