@@ -1,18 +1,36 @@
 // Why a command was refused, and what the player is told.
 
-pub table Refusal | message: Str {
-  unknown_command | "that isn't a command. Try `help`."
-  wrong_arguments | "that command takes other words. Try `help`."
-  bad_name        | "a name is 1 to 16 letters or digits."
-  name_taken      | "someone already has that name. If it's you, use `resume KEY`."
-  no_free_spring  | "every spring is taken until next season. You can still watch."
-  already_playing | "you already tend a spring."
-  wrong_key       | "that key doesn't open a spring this season."
-  bad_spot        | "a spot is a column and a row, from A1 to Y20."
-  not_playing     | "you have no spring. Use `join NAME` or `resume KEY`."
-  no_effort       | "you have no effort left. `score` says when more comes."
-  spot_busy       | "someone is already working there today."
-  too_low         | "a notch there would reach the level of the river."
-  season_over     | "this season is over. `score` says when the next one opens."
-  no_free_place   | "too many people are watching. You can still use `map`."
+pub type Refusal =
+  | unknown_command
+  | wrong_arguments
+  | bad_name
+  | name_taken
+  | no_free_spring
+  | already_playing
+  | wrong_key
+  | bad_spot
+  | not_playing
+  | no_effort
+  | spot_busy
+  | too_low
+  | season_over
+  | no_free_place
+
+pub fn Refusal.message(self) -> Text {
+  match self {
+    :unknown_command => "that isn't a command. Try `help`."
+    :wrong_arguments => "that command takes other words. Try `help`."
+    :bad_name => "a name is 1 to 16 letters or digits."
+    :name_taken => "someone already has that name. If it's you, use `resume KEY`."
+    :no_free_spring => "every spring is taken until next season. You can still watch."
+    :already_playing => "you already tend a spring."
+    :wrong_key => "that key doesn't open a spring this season."
+    :bad_spot => "a spot is a column and a row, from A1 to Y20."
+    :not_playing => "you have no spring. Use `join NAME` or `resume KEY`."
+    :no_effort => "you have no effort left. `score` says when more comes."
+    :spot_busy => "someone is already working there today."
+    :too_low => "a notch there would reach the level of the river."
+    :season_over => "this season is over. `score` says when the next one opens."
+    :no_free_place => "too many people are watching. You can still use `map`."
+  }
 }

@@ -106,7 +106,7 @@ fn Session.refuse(edit self, reason: Refusal) -> Text {
   // protocol, and its later lines mustn't run.
   is_stranger = reason is :unknown_command and not @has_had_reply
   @is_over = is_stranger or reason is :wrong_key
-  "Sorry, {reason.message}{if @is_over { " Goodbye." } else { "" }}"
+  "Sorry, {reason.message()}{if @is_over { " Goodbye." } else { "" }}"
 }
 
 fn Session.run(edit self, command: Command) -> Text {
