@@ -12,8 +12,10 @@ pub const litres_per_spring = 100
 
 pub type Tool = twig | chip
 
-// A move. It's carried out at dawn, just before the water flows, so the water always suits the
-// ground.
+pub data Move { tool: Tool, spot: Spot }
+
+// A player's move. It's carried out at dawn, just before the water flows, so the water always suits
+// the ground.
 pub data Work { by: Color, tool: Tool, spot: Spot }
 
 pub type Hillside {
@@ -56,6 +58,18 @@ pub fn Hillside.plan(edit self, work: Work) fails Refusal {
   if @work_at(work.spot) is not none { fail Refusal.spot_busy }
   if work.tool is :chip and not @cores[work.spot].can_be_chipped() { fail Refusal.too_low }
   @planned.push(work)
+}
+
+// Plans all of the moves, or none.
+pub fn Hillside.plan_all(edit self, by: Color, moves: [Move]) fails Refusal {
+  for at, move in moves {
+    spot = move.spot
+    if moves[..at].any(earlier => earlier.spot == spot) { fail Refusal.twice_at(spot) }
+    if @work_at(spot) is not none { fail Refusal.busy_at(spot) }
+    if move.tool is :chip and not @cores[spot].can_be_chipped() { fail Refusal.too_low_at(spot) }
+  }
+
+  @planned += moves.map(move => Work { by, tool: move.tool, spot: move.spot })
 }
 
 // Whether each spot has got just the twigs that were planned for it, each in its planner's name.

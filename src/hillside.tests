@@ -71,3 +71,29 @@ test "a spot takes one piece of work a day, and can't be chipped down to the riv
   expect hill.plan(chip) fails :too_low
   expect hill.water.ground[k(20)] > 0
 }
+
+test "a plan is refused for its first move that can't be made, and then changes nothing" {
+  var hill = Hillside(1)
+  chip = Move { tool: :chip, spot: k(20) }
+  twig = Move { tool: :twig, spot: k(20) }
+  other = Move { tool: :chip, spot: k(4) }
+  while hill.cores[k(20)].height() > 20 {
+    hill.plan_all(:rust, [chip])
+    hill.pass_day(1, [])
+  }
+
+  before = copy hill
+  expect refusal_of(edit hill, [other, chip, other])
+    == "a notch at K20 would reach the level of the river."
+  expect refusal_of(edit hill, [other, other, chip]) == "K4 is in your plan twice."
+  expect refusal_of(edit hill, [twig, chip]) == "K20 is in your plan twice."
+  expect hill == before
+
+  hill.plan_all(:rust, [twig])
+  expect refusal_of(edit hill, [other, chip]) == "someone is already working at K20 today."
+}
+
+fn refusal_of(edit hill: Hillside, moves: [Move]) -> Text? {
+  hill.plan_all(:rust, moves) catch reason { return reason.message() }
+  none
+}

@@ -3,6 +3,7 @@ import tasks
 import server/scenarios {
   checkpoint, power_loss, send_sigterm, set_disk_fault, start, wait, write_bytes,
 }
+import ./grid
 import ./maps
 
 with scenarios
@@ -83,7 +84,9 @@ test "a newcomer who gets their name wrong and then mistypes isn't sent away" {
 
 test "whatever command a client begins with, and however it's answered, a slip is forgiven" {
   with_server(() => {
-    for verb in ["help", "join", "twig", "chip", "map", "look", "core", "score", "watch", "color"] {
+    for verb in [
+      "help", "join", "twig", "chip", "do", "map", "look", "core", "score", "watch", "color",
+    ] {
       for at, words in ["", "a1", "z99", "off", "?", "a1 a2"] {
         client = "{verb}-{at}"
         _ = send(client, "{verb} {words}")
@@ -606,5 +609,119 @@ test "a silent client that doesn't read its replies keeps its room only as a pla
     _ = scenarios.write_bytes_until("client", "map\n".repeat(200), 0s, _ => true)
     wait(10s)
     expect (send("newcomer", "help") == server_full) == (first_line != "help")
+  })
+}
+
+// Returns the moves that the map shows as due, by row and then column, like "t K4, c M5".
+fn moves_due() -> Text {
+  rows = send("guest", "map").lines()[2..].map(row => row.pad_end(78))
+  var due = List<Text>()
+  for spot in 0..500 {
+    mark = Char(rows[spot / 25][5 + 3 * (spot % 25)])
+    if mark is 't' | 'c' { due.push("{mark} {grid.name(spot)}") }
+  }
+
+  due.join(", ")
+}
+
+// Returns a player's spots and effort.
+fn score_of(name: Str) -> (Int, Int) {
+  score = send("guest", "score")
+  line = score.lines().first_where(each => each.contains(" {name} ")) else panic("no {name}")
+  numbers = line.words().filter_map(word => word.to_int())
+  (numbers[0], numbers[1])
+}
+
+fn effort_of(name: Str) -> Int { score_of(name).1 }
+
+fn with_ann_and_bo(scenario: fn()) {
+  with_server(() => {
+    for name in ["Ann", "Bo"] { _ = join(name) }
+    scenario()
+  })
+}
+
+const no_spring = "Sorry, you have no spring. Use `join NAME` or `resume KEY`."
+const other_words = "Sorry, that command takes other words. Try `help`."
+const bad_spot = "Sorry, a spot is a column and a row, from A1 to Y20."
+
+// Returns twigs from A1 down.
+fn twigs(count: Size) -> Text { List.filled_by(count, i => "twig A{i + 1}").join(" ") }
+
+test "a plan's moves are confirmed in order, and made at one dawn" {
+  with_ann_and_bo(() => {
+    expect send("Bo", "DO Chip m5 twig K4") == """
+      At dawn you'll chip a notch at M5.
+      At dawn you'll lay a twig at K4.
+      You have 2 effort left.
+      """
+    expect moves_due() == "t K4, c M5" and effort_of("Ann") == 4
+
+    wait(48m)
+    expect send("Bo", "core K4").contains("twig from Bo, day 1")
+    expect send("Bo", "do {twigs(10)}").ends_with("a twig at A10.\nYou have 0 effort left.")
+  })
+}
+
+test "a plan gets the first refusal that applies, and then none of it is made or paid for" {
+  with_ann_and_bo(() => {
+    for words in ["", "twig", "dig K4", "twig Z9 chip", "twig Z9 dig K4", twigs(11)] {
+      expect send("guest", "do {words}") == other_words
+    }
+
+    expect send("guest", "do twig K4 chip Z9") == bad_spot
+    expect send("guest", "do twig K4") == no_spring
+
+    _ = send("Bo", "twig O5")
+    busy = "Sorry, someone is already working at O5 today."
+    twice = "Sorry, K4 is in your plan twice."
+    expect send("Ann", "do twig K4 chip Z9") == bad_spot
+    expect send("Ann", "do {twigs(6)}") == "Sorry, that takes 6 effort, and you have 4."
+    expect send("Ann", "do twig O5 {twigs(4)}") == "Sorry, that takes 5 effort, and you have 4."
+    expect send("Ann", "do twig K4 twig O5") == busy
+    expect send("Ann", "do twig K4 twig O5 chip K4 chip O5") == busy
+    expect send("Ann", "do twig K4 chip k4") == twice
+    expect send("Ann", "do twig K4 twig K4 twig O5") == twice
+    expect effort_of("Ann") == 4 and moves_due() == "t O5"
+  })
+}
+
+test "when two plans want one spot at once, one is made whole and the other not at all" {
+  with_ann_and_bo(() => {
+    plans = [("Ann", "do twig K4 chip M5"), ("Bo", "do chip O5 twig M5")]
+    replies = simulate(only: [], () => tasks.map(plans, ((name, plan)) => send(name, plan)))
+    winner = if replies[0].starts_with("At dawn") { 0 } else { 1 }
+    expect replies[winner].ends_with("\nYou have 2 effort left.")
+    expect replies[1 - winner] == "Sorry, someone is already working at M5 today."
+    expect effort_of(plans[winner].0) == 2 and effort_of(plans[1 - winner].0) == 4
+    expect moves_due() == ["t K4, c M5", "t M5, c O5"][winner]
+  })
+}
+
+test "whatever fails, a plan is made and paid for whole or not at all" {
+  scenarios.run(main, settings: ["--listen", "127.0.0.1:8090", "--day", "24h"], () => {
+    _ = join("Ann")
+    reply = simulate(() => send("Ann", "do twig A1 chip K4 twig Y20"))
+
+    outcome = (moves_due(), effort_of("Ann"))
+    expect outcome == ("t A1, c K4, t Y20", 1)
+      or (outcome == ("", 4) and not reply.starts_with("At dawn"))
+  })
+}
+
+test "a plan that meets a dawn is all made at one dawn" {
+  with_server(() => {
+    _ = join("Ann")
+
+    // The plan is still being saved when dawn comes, or the dawn is when the plan comes.
+    (delay, day) = each((59s, 1), (61s, 2))
+    set_disk_fault(:slow(2s))
+    wait(delay)
+    reply = write_bytes("Ann", "do {twigs(3)}\n", 30s)
+    expect reply.bytes().ends_with("You have 1 effort left.\n\n")
+    wait(2m)
+    for row in 1..=3 {
+      expect send("Ann", "core A{row}").contains("twig from Ann, day {day}\n")
+    }
   })
 }

@@ -38,10 +38,10 @@ pub fn Player.has_key(self, key: KeyHash) -> Bool {
 
 pub spec fn Player.has_key_of(self, other: Player) -> Bool { @key == other.key }
 
-pub fn Player.spend_effort(edit self) {
-  require @effort > 0
+pub fn Player.spend_effort(edit self, cost: Size) {
+  require @effort >= cost
 
-  @effort -= 1
+  @effort -= cost
 }
 
 pub fn Player.regain_effort(edit self) {

@@ -1,10 +1,12 @@
 // Parses a line from a client into a command.
 import ./grid { Spot }
-import ./hillside { Tool }
+import ./hillside { Move, Tool }
 import ./players { Name }
 import ./refusal { Refusal }
 import ./season
 import ./stone
+
+const max_moves = 10
 
 // What anyone may look at, with or without a spring.
 pub type Query = map | look(Spot) | core(Spot) | score | water
@@ -14,13 +16,14 @@ pub type Command =
   | join(Name)
   | resume(key: Text)
   | move(Tool, Spot)
+  | do(List<Move>)
   | query(Query)
   | watch(Bool)
   | color(Bool)
   | quit
 
 const verbs: List<Text> = [
-  "help", "join", "resume", "twig", "chip", "map", "look", "core", "score", "water", "watch",
+  "help", "join", "resume", "twig", "chip", "do", "map", "look", "core", "score", "water", "watch",
   "color", "quit",
 ]
 
@@ -33,6 +36,7 @@ pub const help = """
     resume KEY    come back to your spring
     twig SPOT     lay a twig, which raises a spot such as K7 by {stone.twig_height} mm
     chip SPOT     chip a notch {stone.notch_depth} mm deep, which may uncover older stone
+    do MOVES      make all of 1 to {max_moves} moves or none, as in: do twig K4 chip M5
     map           show surface colors, pool depths and spillways
     look SPOT     describe a spot's water, and the heights around it
     core SPOT     take a core sample, which shows a spot's past owners
@@ -54,6 +58,7 @@ pub fn parse(line: [u8]) -> Command? fails Refusal {
     ("resume", [key]) => :resume(key)
     ("twig", [spot]) => :move(:twig, parse_spot(spot))
     ("chip", [spot]) => :move(:chip, parse_spot(spot))
+    ("do", [_, ..]) => :do(parse_moves(split_moves(words[1..])))
     ("map", []) => :query(:map)
     ("look", [spot]) => :query(:look(parse_spot(spot)))
     ("core", [spot]) => :query(:core(parse_spot(spot)))
@@ -67,6 +72,20 @@ pub fn parse(line: [u8]) -> Command? fails Refusal {
 }
 
 fn parse_spot(word: Str) -> Spot { grid.parse_spot(word) else fail Refusal.bad_spot }
+
+// Returns each move's tool, and the word for its spot. The spots are read afterward, since wrong
+// words anywhere on the line are refused first.
+fn split_moves(words: [Str]) -> List<(Tool, Text)> {
+  if words.size > 2 * max_moves { fail Refusal.wrong_arguments }
+  words.chunks(2).map(pair => {
+    [tool, spot] = pair else fail Refusal.wrong_arguments
+    (Tool.from_name(tool.lower_ascii()) else fail Refusal.wrong_arguments, copy spot)
+  })
+}
+
+fn parse_moves(pairs: [(Tool, Text)]) -> List<Move> {
+  pairs.map(((tool, spot)) => Move { tool, spot: parse_spot(spot) })
+}
 
 fn parse_switch(word: Str) -> Bool {
   if word.equals_no_case_ascii("on") { return true }

@@ -1,4 +1,6 @@
 // Why a command was refused, and what the player is told.
+import ./grid { Spot }
+import ./players { Effort }
 
 pub type Refusal =
   | unknown_command
@@ -15,6 +17,11 @@ pub type Refusal =
   | too_low
   | season_over
   | no_free_place
+  | too_little_effort(cost: Size, effort: Effort)
+  // A plan has several moves, so these say which one is at fault.
+  | twice_at(Spot)
+  | busy_at(Spot)
+  | too_low_at(Spot)
 
 pub fn Refusal.message(self) -> Text {
   match self {
@@ -32,5 +39,9 @@ pub fn Refusal.message(self) -> Text {
     :too_low => "a notch there would reach the level of the river."
     :season_over => "this season is over. `score` says when the next one opens."
     :no_free_place => "too many people are watching. You can still use `map`."
+    :too_little_effort(cost, effort) => "that takes {cost} effort, and you have {effort}."
+    :twice_at(spot) => "{grid.name(spot)} is in your plan twice."
+    :busy_at(spot) => "someone is already working at {grid.name(spot)} today."
+    :too_low_at(spot) => "a notch at {grid.name(spot)} would reach the level of the river."
   }
 }

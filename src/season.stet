@@ -2,7 +2,7 @@
 import server/store
 import ./colors { Color }
 import ./grid { Spot }
-import ./hillside { Hillside, Tool, Work }
+import ./hillside { Hillside, Move, Tool, Work }
 import ./players { Effort, KeyHash, Name, Player, days_per_effort }
 import ./refusal { Refusal }
 import ./stone
@@ -99,7 +99,18 @@ pub fn Season.make_move(edit self, key: KeyHash, tool: Tool, spot: Spot) -> Effo
   if @is_over() { fail Refusal.season_over }
   if @players[seat].effort == 0 { fail Refusal.no_effort }
   @hillside.plan(Work { by: @players[seat].color, tool, spot })
-  @players[seat].spend_effort()
+  @players[seat].spend_effort(1)
+  @players[seat].effort
+}
+
+// Plans all of the moves or none, and returns the effort that their maker has left.
+pub fn Season.make_moves(edit self, key: KeyHash, moves: [Move]) -> Effort fails Refusal {
+  seat = @players.find_where(player => player.has_key(key)) else fail Refusal.not_playing
+  if @is_over() { fail Refusal.season_over }
+  effort = @players[seat].effort
+  if effort < moves.size { fail Refusal.too_little_effort(moves.size, effort) }
+  @hillside.plan_all(@players[seat].color, moves)
+  @players[seat].spend_effort(moves.size)
   @players[seat].effort
 }
 

@@ -7,7 +7,7 @@ import server/listener
 import server/rules
 import ./gallery { Gallery, Place }
 import ./grid { Spot }
-import ./hillside { Tool }
+import ./hillside { Move, Tool }
 import ./maps
 import ./players { KeyHash, Name, Player }
 import ./protocol { Command }
@@ -115,6 +115,7 @@ fn Session.run(edit self, command: Command) -> Text {
     :join(name) => @join(name)
     :resume(key) => @resume(players.hash_key(key))
     :move(tool, spot) => make_move(@key else fail Refusal.not_playing, tool, spot)
+    :do(moves) => make_moves(@key else fail Refusal.not_playing, moves)
     :query(query) => reports.answer(database.state().season, query, @style)
     :watch(true) => @watch()
     :watch(false) => {
@@ -181,12 +182,23 @@ fn Session.become_player(edit self, key: KeyHash) {
 
 fn make_move(key: KeyHash, tool: Tool, spot: Spot) -> Text {
   effort = database.change(rules.no_caller(), (state, _) => state.season.make_move(key, tool, spot))
+  "{promise(tool, spot)} You have {effort} effort left."
+}
+
+// The moves are one change, so no rival, dawn or crash can come between them.
+fn make_moves(key: KeyHash, moves: [Move]) -> Text {
+  effort = database.change(rules.no_caller(), (state, _) => state.season.make_moves(key, moves))
+  promises = moves.map(move => promise(move.tool, move.spot)).join("\n")
+  "{promises}\nYou have {effort} effort left."
+}
+
+fn promise(tool: Tool, spot: Spot) -> Text {
   plan = match tool {
     :twig => "lay a twig"
     :chip => "chip a notch"
   }
 
-  "At dawn you'll {plan} at {grid.name(spot)}. You have {effort} effort left."
+  "At dawn you'll {plan} at {grid.name(spot)}."
 }
 
 fn welcome(player: Player) -> Text {
