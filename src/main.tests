@@ -85,7 +85,7 @@ test "a newcomer who gets their name wrong and then mistypes isn't sent away" {
 test "whatever command a client begins with, and however it's answered, a slip is forgiven" {
   with_server(() => {
     for verb in [
-      "help", "join", "twig", "chip", "do", "map", "look", "core", "score", "watch", "color",
+      "help", "join", "twig", "chip", "do", "try", "map", "look", "core", "score", "watch", "color",
     ] {
       for at, words in ["", "a1", "z99", "off", "?", "a1 a2"] {
         client = "{verb}-{at}"
@@ -723,5 +723,58 @@ test "a plan that meets a dawn is all made at one dawn" {
     for row in 1..=3 {
       expect send("Ann", "core A{row}").contains("twig from Ann, day {day}\n")
     }
+  })
+}
+
+// Returns the drawing and its legend, from a map or a forecast.
+fn drawing_in(message: Str) -> Text { message.lines()[1..25].join("\n") }
+
+// Returns what follows the legend.
+fn ending_of(forecast: Str) -> Text { forecast.lines()[25..].join("\n") }
+
+test "a guest's forecast comes true, in their own style" {
+  with_ann_and_bo(() => {
+    _ = send("guest", each("color off", "color on"))
+    forecast = send("guest", "try 30")
+    expect forecast.starts_with("Forecast for day 30 of 360, if nothing else is done.\n")
+    expect ending_of(forecast) == "  R rust Ann: 0 now, 33 then\n  J jade Bo: 0 now, 27 then"
+
+    wait(30m - 10s)  // Any longer, and the guest would be sent away.
+    _ = send("guest", "help")
+    wait(10s)
+    expect send("guest", "map") == "Season 1, day 30 of 360.\n{drawing_in(forecast)}"
+  })
+}
+
+const bad_days = "Sorry, a forecast is for 1 to 60 days."
+
+test "a forecast needs 1 to 60 days, and somebody to have joined" {
+  with_server(() => {
+    expect send("Ann", "try 5") == "Sorry, nothing flows until somebody joins."
+    expect send("Ann", "try 0") == bad_days
+    _ = join("Ann")
+    expect send("Ann", "try") == other_words
+    for days in ["0", "61", "-1", "+1", "1.0", "1_0", "soon", "99999999999999999999"] {
+      expect send("Ann", "try {days}") == bad_days
+    }
+
+    expect send("Ann", "try 1").starts_with("Forecast for day 1 of")
+    expect send("Ann", "try {"0".repeat(30)}60").starts_with("Forecast for day 60 of")
+  })
+}
+
+test "a forecast stops at the last day, and after that there's nothing to try or do" {
+  scenarios.run(main, settings: ["--listen", "127.0.0.1:8090", "--day", "1s"], () => {
+    for name in ["Ann", "Bo"] { _ = join(name) }
+    wait(345s)
+    while not send("Ann", "score").starts_with("Season 1, day 350 of") { wait(100ms) }
+    forecast = send("Ann", "try 60")
+    expect forecast.starts_with("Forecast for day 360 of 360, if nothing else is done.\n")
+    expect ending_of(forecast) == "  R rust Ann: 243 now, 248 then\n  J jade Bo: 232 now, 228 then"
+
+    wait(11s)
+    expect drawing_in(send("Ann", "map")) == drawing_in(forecast)
+    over = "Sorry, this season is over. `score` says when the next one opens."
+    for line in ["try 1", "do twig K4"] { expect send("Ann", line) == over }
   })
 }

@@ -7,6 +7,7 @@ import ./season
 import ./stone
 
 const max_moves = 10
+const max_days = 60
 
 // What anyone may look at, with or without a spring.
 pub type Query = map | look(Spot) | core(Spot) | score | water
@@ -17,14 +18,15 @@ pub type Command =
   | resume(key: Text)
   | move(Tool, Spot)
   | do(List<Move>)
+  | forecast(days: Size)
   | query(Query)
   | watch(Bool)
   | color(Bool)
   | quit
 
 const verbs: List<Text> = [
-  "help", "join", "resume", "twig", "chip", "do", "map", "look", "core", "score", "water", "watch",
-  "color", "quit",
+  "help", "join", "resume", "twig", "chip", "do", "try", "map", "look", "core", "score", "water",
+  "watch", "color", "quit",
 ]
 
 pub const help = """
@@ -37,6 +39,7 @@ pub const help = """
     twig SPOT     lay a twig, which raises a spot such as K7 by {stone.twig_height} mm
     chip SPOT     chip a notch {stone.notch_depth} mm deep, which may uncover older stone
     do MOVES      make all of 1 to {max_moves} moves or none, as in: do twig K4 chip M5
+    try DAYS      forecast the map and everyone's spots, 1 to {max_days} days from now
     map           show surface colors, pool depths and spillways
     look SPOT     describe a spot's water, and the heights around it
     core SPOT     take a core sample, which shows a spot's past owners
@@ -59,6 +62,7 @@ pub fn parse(line: [u8]) -> Command? fails Refusal {
     ("twig", [spot]) => :move(:twig, parse_spot(spot))
     ("chip", [spot]) => :move(:chip, parse_spot(spot))
     ("do", [_, ..]) => :do(parse_moves(split_moves(words[1..])))
+    ("try", [days]) => :forecast(parse_days(days))
     ("map", []) => :query(:map)
     ("look", [spot]) => :query(:look(parse_spot(spot)))
     ("core", [spot]) => :query(:core(parse_spot(spot)))
@@ -72,6 +76,11 @@ pub fn parse(line: [u8]) -> Command? fails Refusal {
 }
 
 fn parse_spot(word: Str) -> Spot { grid.parse_spot(word) else fail Refusal.bad_spot }
+
+fn parse_days(word: Str) -> Size {
+  if word.parse_digits(10) is some(days) and 1 <= days <= max_days { return Int(days) }
+  fail Refusal.bad_days
+}
 
 // Returns each move's tool, and the word for its spot. The spots are read afterward, since wrong
 // words anywhere on the line are refused first.

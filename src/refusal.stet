@@ -17,6 +17,8 @@ pub type Refusal =
   | too_low
   | season_over
   | no_free_place
+  | bad_days
+  | not_begun
   | too_little_effort(cost: Size, effort: Effort)
   // A plan has several moves, so these say which one is at fault.
   | twice_at(Spot)
@@ -39,6 +41,8 @@ pub fn Refusal.message(self) -> Text {
     :too_low => "a notch there would reach the level of the river."
     :season_over => "this season is over. `score` says when the next one opens."
     :no_free_place => "too many people are watching. You can still use `map`."
+    :bad_days => "a forecast is for 1 to 60 days."
+    :not_begun => "nothing flows until somebody joins."
     :too_little_effort(cost, effort) => "that takes {cost} effort, and you have {effort}."
     :twice_at(spot) => "{grid.name(spot)} is in your plan twice."
     :busy_at(spot) => "someone is already working at {grid.name(spot)} today."

@@ -177,3 +177,16 @@ pub fn Season.standings(self) -> List<Standing> {
     })
     .sorted_by(standing => -standing.territory)
 }
+
+// How the game will stand on a later day.
+pub data Outlook { day: Size, hillside: Hillside, standings: List<Standing> }
+
+// Looks ahead by this many dawns, or to the last day, supposing that nobody joins or moves again.
+pub fn Season.outlook(self, days: Size) -> Outlook fails Refusal {
+  if not @has_begun() { fail Refusal.not_begun }
+  if @is_over() { fail Refusal.season_over }
+
+  var future = copy self
+  for _ in 0..min(days, last_day - @day) { future.pass_day() }
+  Outlook { day: future.day, standings: future.standings(), hillside: future.hillside }
+}

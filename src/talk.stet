@@ -1,10 +1,12 @@
 // Handles one connection. A change is confirmed only once it's on disk, and a client sees only
 // what's on disk.
 import codec
+import cores
 import error
 import net
 import server/listener
 import server/rules
+import ./forecast
 import ./gallery { Gallery, Place }
 import ./grid { Spot }
 import ./hillside { Move, Tool }
@@ -53,7 +55,7 @@ pub fn handle_connection(edit connection: listener.Connection) {
     }
 
     line = session.next_line(edit connection) else continue
-    reply = session.respond(line) else continue
+    reply = session.respond(edit connection, line) else continue
     session.has_had_reply = true
     send(edit connection, reply)
   }
@@ -85,10 +87,11 @@ fn Session.next_line(self, edit connection: listener.Connection) -> List<u8>? {
 fn send(edit connection: listener.Connection, message: Str) { connection.send("{message}\n\n") }
 
 // Returns none for a blank line, which gets no reply.
-fn Session.respond(edit self, line: [u8]) -> Text? {
-  @run(try protocol.parse(line)) catch e {
+fn Session.respond(edit self, edit connection: listener.Connection, line: [u8]) -> Text? {
+  @run(edit connection, try protocol.parse(line)) catch e {
     match e {
       Refusal(reason) => @refuse(reason)
+      listener.EndReason(reason) => fail reason
       error.Error(failure) => {
         Log.line("can't save a change: {failure}")
         if failure.had_no_effect() {
@@ -109,13 +112,17 @@ fn Session.refuse(edit self, reason: Refusal) -> Text {
   "Sorry, {reason.message()}{if @is_over { " Goodbye." } else { "" }}"
 }
 
-fn Session.run(edit self, command: Command) -> Text {
+fn Session.run(edit self, edit connection: listener.Connection, command: Command) -> Text {
   match command {
     :help => protocol.help
     :join(name) => @join(name)
     :resume(key) => @resume(players.hash_key(key))
     :move(tool, spot) => make_move(@key else fail Refusal.not_playing, tool, spot)
     :do(moves) => make_moves(@key else fail Refusal.not_playing, moves)
+    :forecast(days) => {
+      connection.flush()  // so that the replies to earlier lines don't wait for this one
+      @look_ahead(days)
+    }
     :query(query) => reports.answer(database.state().season, query, @style)
     :watch(true) => @watch()
     :watch(false) => {
@@ -145,6 +152,13 @@ fn Session.watch(edit self) -> Text fails Refusal {
   state = database.state()
   @watched = state.season.date()
   reports.answer(state.season, :map, @style)
+}
+
+// A forecast is long work, so it's done where dawns and other clients needn't wait for it.
+fn Session.look_ahead(self, days: Size) -> Text {
+  game = copy database.state().season
+  style = @style
+  cores.compute(() => forecast.report(game, days, style)) else fail listener.EndReason.draining
 }
 
 // The key is looked up for each command, since a connection can outlive it.
