@@ -18,7 +18,7 @@ pub type Command =
   | resume(key: Text)
   | move(Tool, Spot)
   | do(List<Move>)
-  | forecast(days: Size)
+  | forecast(days: Size, moves: List<Move>)
   | query(Query)
   | watch(Bool)
   | color(Bool)
@@ -40,6 +40,8 @@ pub const help = """
     chip SPOT     chip a notch {stone.notch_depth} mm deep, which may uncover older stone
     do MOVES      make all of 1 to {max_moves} moves or none, as in: do twig K4 chip M5
     try DAYS      forecast the map and everyone's spots, 1 to {max_days} days from now
+    try DAYS MOVES
+                  forecast what those moves would gain and lose you, for free
     map           show surface colors, pool depths and spillways
     look SPOT     describe a spot's water, and the heights around it
     core SPOT     take a core sample, which shows a spot's past owners
@@ -62,7 +64,10 @@ pub fn parse(line: [u8]) -> Command? fails Refusal {
     ("twig", [spot]) => :move(:twig, parse_spot(spot))
     ("chip", [spot]) => :move(:chip, parse_spot(spot))
     ("do", [_, ..]) => :do(parse_moves(split_moves(words[1..])))
-    ("try", [days]) => :forecast(parse_days(days))
+    ("try", [days, ..]) => {
+      pairs = split_moves(words[2..])
+      :forecast(parse_days(days), parse_moves(pairs))
+    }
     ("map", []) => :query(:map)
     ("look", [spot]) => :query(:look(parse_spot(spot)))
     ("core", [spot]) => :query(:core(parse_spot(spot)))

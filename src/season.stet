@@ -181,12 +181,17 @@ pub fn Season.standings(self) -> List<Standing> {
 // How the game will stand on a later day.
 pub data Outlook { day: Size, hillside: Hillside, standings: List<Standing> }
 
-// Looks ahead by this many dawns, or to the last day, supposing that nobody joins or moves again.
-pub fn Season.outlook(self, days: Size) -> Outlook fails Refusal {
+// Moves that a player is only trying, and so needn't be able to afford.
+pub data Trial { player: Player, moves: List<Move> }
+
+// Looks ahead by this many dawns, or to the last day, supposing that the trial's moves are made
+// today and that nobody joins or moves again.
+pub fn Season.outlook(self, days: Size, trial: Trial?) -> Outlook fails Refusal {
   if not @has_begun() { fail Refusal.not_begun }
   if @is_over() { fail Refusal.season_over }
 
   var future = copy self
+  if trial is some(tried) { future.hillside.plan_all(tried.player.color, tried.moves) }
   for _ in 0..min(days, last_day - @day) { future.pass_day() }
   Outlook { day: future.day, standings: future.standings(), hillside: future.hillside }
 }

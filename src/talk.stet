@@ -15,7 +15,7 @@ import ./players { KeyHash, Name, Player }
 import ./protocol { Command }
 import ./refusal { Refusal }
 import ./reports
-import ./season { Date }
+import ./season { Date, Season, Trial }
 import ./state { database }
 
 const max_line_size = 256
@@ -119,9 +119,9 @@ fn Session.run(edit self, edit connection: listener.Connection, command: Command
     :resume(key) => @resume(players.hash_key(key))
     :move(tool, spot) => make_move(@key else fail Refusal.not_playing, tool, spot)
     :do(moves) => make_moves(@key else fail Refusal.not_playing, moves)
-    :forecast(days) => {
+    :forecast(days, moves) => {
       connection.flush()  // so that the replies to earlier lines don't wait for this one
-      @look_ahead(days)
+      @look_ahead(days, moves)
     }
     :query(query) => reports.answer(database.state().season, query, @style)
     :watch(true) => @watch()
@@ -155,14 +155,23 @@ fn Session.watch(edit self) -> Text fails Refusal {
 }
 
 // A forecast is long work, so it's done where dawns and other clients needn't wait for it.
-fn Session.look_ahead(self, days: Size) -> Text {
+fn Session.look_ahead(self, days: Size, moves: [Move]) -> Text {
   game = copy database.state().season
+  trial = if moves.is_empty() {
+    none
+  } else {
+    Trial { player: @player_in(game) else fail Refusal.not_playing, moves }
+  }
+
   style = @style
-  cores.compute(() => forecast.report(game, days, style)) else fail listener.EndReason.draining
+  cores.compute(() => forecast.report(game, days, trial, style))
+    else fail listener.EndReason.draining
 }
 
 // The key is looked up for each command, since a connection can outlive it.
-fn Session.player(self) -> Player? { database.state().season.player_with(try @key) }
+fn Session.player(self) -> Player? { @player_in(database.state().season) }
+
+fn Session.player_in(self, game: Season) -> Player? { game.player_with(try @key) }
 
 fn Session.join(edit self, name: Name) -> Text {
   if @player() is not none { fail Refusal.already_playing }
