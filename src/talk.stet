@@ -156,15 +156,16 @@ fn Session.watch(edit self) -> Text fails Refusal {
 
 // A forecast is long work, so it's done where dawns and other clients needn't wait for it.
 fn Session.look_ahead(self, days: Size, moves: [Move]) -> Text {
-  game = copy database.state().season
+  state = database.state()  // The forecasts that are waiting their turn share this snapshot.
   trial = if moves.is_empty() {
     none
   } else {
-    Trial { player: @player_in(game) else fail Refusal.not_playing, moves }
+    Trial { player: @player_in(state.season) else fail Refusal.not_playing, moves }
   }
 
+  // There's no answer only if a shutdown cancels the work.
   style = @style
-  cores.compute(() => forecast.report(game, days, trial, style))
+  cores.compute(() => forecast.report(state.season, days, trial, style))
     else fail listener.EndReason.draining
 }
 
