@@ -69,4 +69,5 @@ SPEC.md is a short brief, and the owner has settled these.
 - A watching guest's place is freed by `watch off`, by a successful `join` or `resume` (after which they go on watching), and by the connection ending. A guest who was refused a place isn't given one later, unless they ask again.
 - When a season opens, a player who was watching takes a free place. If there's none, they're refused once, and stop watching.
 - On a full server, a guest who isn't watching gives way to a newcomer after 10 silent seconds, and may after 5. They're told that they've been silent too long, or, if they haven't finished a line, that the server is full. Taking over 5 seconds to finish a line counts as silence.
+- Forecasts that are queued behind a guest's earlier lines don't keep their room. After 5 seconds of those, a full server tells a guest who isn't watching that they've been silent too long, without waiting for a newcomer, and the rest go unanswered. If they aren't reading, that time counts toward their 9 seconds.
 - A guest who isn't watching is disconnected after 30 silent minutes, and a player becomes a guest when the next season opens. Anyone is disconnected who takes over a minute between the start of a line and its end. A watcher who falls behind skips to the latest map, and any client that reads nothing of what it's sent for a minute is dropped, or for 9 seconds if it's a guest who isn't watching. That time only starts once the network's buffers are full.

@@ -7,6 +7,7 @@ import system
 import tasks
 import server/listener
 import server/saved_state
+import ./crowd { Crowd, Headcount }
 import ./days
 import ./gallery { Gallery, Places }
 import ./state { database }
@@ -38,7 +39,9 @@ fn run(limits: listener.Options) {
   options = cli.read<Options>("terraces")
   folder: Path = options.data?.path() else "data"
   with saved_state.Store = database.open_in(folder, saved_state.Options {}), Gallery = Places() {
-    database.upkeep().run(() => serve(options, limits))
+    with Crowd = Headcount(limits.effective_max_connections()) {
+      database.upkeep().run(() => serve(options, limits))
+    }
   }
 }
 

@@ -903,3 +903,23 @@ test "a forecast that meets a rival's plan counts all of it or none" {
     expect before != after and (replies[0] == before or replies[0] == after)
   })
 }
+
+test "a queue of forecasts is cut short only for a silent guest on a full server" {
+  with_small_server(() => {
+    _ = join("ann")
+    is_full = each(true, false)
+    if not is_full { scenarios.close("ann") }
+    first_line = each("help", "join bo", "watch on")
+    _ = send("client", first_line)
+    wait(20s)
+
+    // Work takes no time here, so the queue is held up by not reading the replies.
+    early = scenarios.write_bytes_until("client", "try 1\n".repeat(100), 0s, _ => true)
+    silence = each(3s, 6s)
+    wait(silence)
+    heard = early.bytes().utf8_lossy() + listen("client")
+    is_cut_short = is_full and first_line == "help" and silence == 6s
+    expect (heard.count("Forecast") < 100) == is_cut_short
+    expect heard.ends_with("Sorry, you've been silent too long. Goodbye.") == is_cut_short
+  })
+}

@@ -6,6 +6,7 @@ import error
 import net
 import server/listener
 import server/rules
+import ./crowd { Crowd, Presence }
 import ./forecast
 import ./gallery { Gallery, Place }
 import ./grid { Spot }
@@ -32,9 +33,14 @@ pub const options: listener.Options = listener.Options {
 // to this.
 const guest_write_timeout = 9s
 
+// How long a guest may be silent on a full server. It's what the listener allows.
+const guest_silence = 5s
+
 const greeting = "The Overflowing Terraces. Type `help`, or `join NAME` to tend a spring."
 
 type Session {
+  presence: Presence,
+  heard_at: MonotonicTime,  // When the latest line came that wasn't queued behind another.
   key: KeyHash? = none,
   style: maps.Style = :plain,
   watched: Date? = none,  // The date of the latest map that was sent, while the client is watching.
@@ -46,7 +52,7 @@ type Session {
   claim @place is none or @watched is not none
 
 pub fn handle_connection(edit connection: listener.Connection) {
-  var session = Session {}
+  var session = Session { presence: Crowd.enter(), heard_at: Clock.monotonic() }
   send(edit connection, greeting)
   while not session.is_over {
     // A client that falls behind skips to the latest map, so it needs no outbox.
@@ -54,7 +60,9 @@ pub fn handle_connection(edit connection: listener.Connection) {
       send(edit connection, session.watch() catch reason { session.refuse(reason) })
     }
 
+    is_queued = connection.buffered_size() > 0
     line = session.next_line(edit connection) else continue
+    if not is_queued { session.heard_at = Clock.monotonic() }
     reply = session.respond(edit connection, line) else continue
     session.has_had_reply = true
     send(edit connection, reply)
@@ -66,7 +74,7 @@ pub fn handle_connection(edit connection: listener.Connection) {
 fn Session.next_line(self, edit connection: listener.Connection) -> List<u8>? {
   // It's a slow game, so only a guest who isn't watching is sent away for being silent. A full
   // server does that after 5 to 10 seconds, to make room for a newcomer.
-  is_staying = @watched is not none or @player() is not none
+  is_staying = @is_staying()
   connection.idle_timeout = if is_staying { forever } else { options.idle_timeout }
   connection.evict_when_full = if is_staying { :never } else { :any_idle }
   connection.write_timeout = if is_staying { options.write_timeout } else { guest_write_timeout }
@@ -81,6 +89,19 @@ fn Session.next_line(self, edit connection: listener.Connection) -> List<u8>? {
   }
 
   connection.read_line_or(max_line_size, dawn.key, () => dawn.is_due())
+}
+
+fn Session.is_staying(self) -> Bool { @watched is not none or @player() is not none }
+
+// The listener can't evict a guest whose forecasts are being worked out, and a queue of those can
+// last for minutes after its sender has fallen silent.
+fn Session.give_way_if_silent(self, edit connection: listener.Connection) {
+  if @is_staying() or not Crowd.is_full() { return }
+  silence = Clock.monotonic() - @heard_at
+  if silence >= guest_silence { fail listener.EndReason.idle }
+
+  // If the replies aren't being read, the time that they took counts toward the same 10 seconds.
+  connection.write_timeout = guest_write_timeout - silence
 }
 
 // Every message ends with an empty line, so that a client can tell where it stops.
@@ -120,6 +141,7 @@ fn Session.run(edit self, edit connection: listener.Connection, command: Command
     :move(tool, spot) => make_move(@key else fail Refusal.not_playing, tool, spot)
     :do(moves) => make_moves(@key else fail Refusal.not_playing, moves)
     :forecast(days, moves) => {
+      @give_way_if_silent(edit connection)
       connection.flush()  // so that the replies to earlier lines don't wait for this one
       @look_ahead(days, moves)
     }

@@ -46,7 +46,7 @@ def a_player_gets_past_watchers(port):
     assert all(guest.receive().startswith("Season 1, day 1 ") for guest in guests[:32])
 
 
-def a_newcomer_gets_past_silent_guests(port):
+def a_newcomer_gets_past_silent_guests(port, last_words=b""):
     ann = Client(port)
     ann.ask("join Ann")
 
@@ -56,9 +56,16 @@ def a_newcomer_gets_past_silent_guests(port):
         guests.append(guest)
         assert len(guests) < 128, "the server never filled"
 
+    for guest in guests:
+        guest.socket.sendall(last_words)
+
     time.sleep(12)
     assert Client(port).ask("join Bo").startswith("Welcome, Bo. You tend the jade spring")
     assert "rust Ann" in ann.ask("score")
+
+
+def a_newcomer_gets_past_queued_forecasts(port):
+    a_newcomer_gets_past_silent_guests(port, b"try 60\n" * 5000)
 
 
 def run(case, port):
@@ -73,7 +80,11 @@ def run(case, port):
 
 
 # The cases mostly wait, so they run side by side, each on a server of its own.
-cases = [a_player_gets_past_watchers, a_newcomer_gets_past_silent_guests]
+cases = [
+    a_player_gets_past_watchers,
+    a_newcomer_gets_past_silent_guests,
+    a_newcomer_gets_past_queued_forecasts,
+]
 first_port = int(os.environ["PORT"])
 with ThreadPoolExecutor() as pool:
     list(pool.map(run, cases, range(first_port, first_port + len(cases))))
