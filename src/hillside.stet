@@ -60,8 +60,24 @@ pub fn Hillside.plan(edit self, work: Work) fails Refusal {
   @planned.push(work)
 }
 
+pub spec fn work_of(by: Color, moves: [Move]) -> [Work] {
+  moves.map(move => Work { by, tool: move.tool, spot: move.spot })
+}
+
+// Whether each move has a free spot to itself, and no notch would reach the river.
+pub spec fn Hillside.has_room_for(self, moves: [Move]) -> Bool {
+  every at, move in moves {
+    (move.tool is :twig or stone.top_of(@cores[move.spot]) > stone.notch_depth)
+      and @planned.all(work => work.spot != move.spot)
+      and every earlier in 0..at { moves[earlier].spot != move.spot }
+  }
+}
+
 // Plans all of the moves, or none.
 pub fn Hillside.plan_all(edit self, by: Color, moves: [Move]) fails Refusal {
+  claim succeeds == (old self).has_room_for(moves)
+  claim @planned == if succeeds { old @planned + work_of(by, moves) } else { old @planned }
+
   for at, move in moves {
     spot = move.spot
     if moves[..at].any(earlier => earlier.spot == spot) { fail Refusal.twice_at(spot) }

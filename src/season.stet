@@ -105,6 +105,27 @@ pub fn Season.make_move(edit self, key: KeyHash, tool: Tool, spot: Spot) -> Effo
 
 // Plans all of the moves or none, and returns the effort that their maker has left.
 pub fn Season.make_moves(edit self, key: KeyHash, moves: [Move]) -> Effort fails Refusal {
+  // **A plan is made whole, and costs its maker one effort a move, and nobody else anything.**
+  claim if succeeds {
+    @players.size == (old @players).size and any mover, payer in old @players {
+      payer.has_key(key)
+        and @hillside.planned == old @hillside.planned + hillside.work_of(payer.color, moves)
+        and result == payer.effort - moves.size
+        and every seat, player in old @players {
+          @players[seat].effort == player.effort - if seat == mover { moves.size } else { 0 }
+        }
+    }
+  }
+
+  // **A plan that's refused changes nothing.**
+  claim if fails { identical(self, old self) }
+
+  claim succeeds
+    == (old @day < last_day
+      and (old self).player_with(key) is some(player)
+      and player.effort >= moves.size
+      and (old @hillside).has_room_for(moves))
+
   seat = @players.find_where(player => player.has_key(key)) else fail Refusal.not_playing
   if @is_over() { fail Refusal.season_over }
   effort = @players[seat].effort

@@ -6,6 +6,7 @@ import error
 import net
 import server/listener
 import server/rules
+import server/saved_state
 import ./crowd { Crowd, Presence }
 import ./forecast
 import ./gallery { Gallery, Place }
@@ -178,6 +179,9 @@ fn Session.watch(edit self) -> Text fails Refusal {
 
 // A forecast is long work, so it's done where dawns and other clients needn't wait for it.
 fn Session.look_ahead(self, days: Size, moves: [Move]) -> Text {
+  // **Trying never changes the game.**
+  claim never uses saved_state.Store except [saved_state.Database.state]
+
   state = database.state()  // The forecasts that are waiting their turn share this snapshot.
   trial = if moves.is_empty() {
     none
