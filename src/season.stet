@@ -1,4 +1,6 @@
 // One game, from the first spring to the last day. Nothing here waits or uses a port.
+part proofs/season
+
 import server/store
 import ./colors { Color }
 import ./grid { Spot }
@@ -164,6 +166,11 @@ pub fn Season.pass_day(edit self) {
       and hillside.is_carried_out(old @hillside.planned, old @hillside.cores, @hillside.cores)
   }
 
+  // A day depends on nothing but the hillside, the date and the springs, so it can be forecast.
+  claim if (old @players).size > 0 and old @day < last_day {
+    @flowing() == old @flowing() and @hillside == after_dawn(old @hillside, @day, old @flowing())
+  }
+
   // **Working out a day comes to an end.**
   claim terminates
 
@@ -176,8 +183,10 @@ pub fn Season.pass_day(edit self) {
   }
 }
 
+fn Season.flowing(self) -> List<Color> { @players.map(player => player.color) }
+
 fn Season.play_day(edit self) {
-  @hillside.pass_day(@day, @players.map(player => player.color))
+  @hillside.pass_day(@day, @flowing())
   if @day % days_per_effort == 0 {
     for edit player in @players { player.regain_effort() }
   }
@@ -199,7 +208,7 @@ pub fn Season.standings(self) -> List<Standing> {
     .sorted_by(standing => -standing.territory)
 }
 
-// How the game will stand on a later day.
+// How the game will stand on a later day. Nobody's effort here has paid for a trial's moves.
 pub data Outlook { day: Size, hillside: Hillside, standings: List<Standing> }
 
 // Moves that a player is only trying, and so needn't be able to afford.
@@ -208,11 +217,30 @@ pub data Trial { player: Player, moves: List<Move> }
 // Looks ahead by this many dawns, or to the last day, supposing that the trial's moves are made
 // today and that nobody joins or moves again.
 pub fn Season.outlook(self, days: Size, trial: Trial?) -> Outlook fails Refusal {
+  claim if succeeds {
+    result.day == min(@day + days, 360)
+      and result.hillside == left_alone(with_trial(@hillside, trial), @day, result.day, @flowing())
+  }
+
+  claim if succeeds {
+    result.standings.size == @players.size and every standing in result.standings {
+      standing.territory == result.hillside.territory(standing.color)
+    }
+  }
+
   if not @has_begun() { fail Refusal.not_begun }
   if @is_over() { fail Refusal.season_over }
 
   var future = copy self
   if trial is some(tried) { future.hillside.plan_all(tried.player.color, tried.moves) }
-  for _ in 0..min(days, last_day - @day) { future.pass_day() }
+  spec start = future.hillside
+  for passed in 0..min(days, last_day - @day) {
+    invariant future.day == @day + passed and future.flowing() == @flowing()
+    invariant future.players.size > 0
+    invariant future.hillside == left_alone(start, @day, future.day, @flowing())
+
+    future.pass_day()
+  }
+
   Outlook { day: future.day, standings: future.standings(), hillside: future.hillside }
 }

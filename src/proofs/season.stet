@@ -1,0 +1,55 @@
+// Why a forecast comes true. The server calls nothing here.
+part of season
+
+// **If just a trial's moves are made, and nobody joins or moves again, the hillside on the
+// forecast's day is exactly as it showed.** Moves that can be made can also be tried.
+pub fn trial_comes_true(game: Season, days: Size, key: KeyHash, moves: [Move]) -> Bool {
+  claim result
+
+  var real = copy game
+  _ = real.make_moves(key, moves) catch _ { return true }
+  player = game.player_with(key) else return false
+  outlook = game.outlook(days, Trial { player, moves }) catch _ { return false }
+  hillside_on(outlook.day, real) == outlook.hillside
+}
+
+// **So is that of a forecast without moves,** which can be had on any day of play.
+pub fn outlook_comes_true(game: Season, days: Size) -> Bool {
+  claim result
+
+  outlook = game.outlook(days, none) catch _ { return game.players.is_empty() or game.day >= 360 }
+  hillside_on(outlook.day, game) == outlook.hillside
+}
+
+// Lets the days pass, as the server's clock does.
+fn hillside_on(day: Size, take game: Season) -> Hillside {
+  proved require game.players.size > 0 and game.day <= day <= last_day
+  claim result == left_alone(old game.hillside, old game.day, day, old game.flowing())
+
+  while game.day < day {
+    invariant old game.day <= game.day <= day and game.flowing() == old game.flowing()
+    invariant game.players.size > 0
+    invariant game.hillside == left_alone(old game.hillside, old game.day, game.day, game.flowing())
+
+    game.pass_day()
+  }
+
+  game.hillside
+}
+
+// What a hillside becomes between two days, if nobody touches it.
+spec fn left_alone(hill: Hillside, today: Size, until: Size, flowing: [Color]) -> Hillside {
+  if until <= today { return hill }
+  after_dawn(left_alone(hill, today, until - 1, flowing), until, flowing)
+}
+
+// A claim can't call a method that edits, so these two return what it leaves.
+fn after_dawn(take hill: Hillside, day: Size, flowing: [Color]) -> Hillside {
+  hill.pass_day(day, flowing)
+  hill
+}
+
+fn with_trial(take hill: Hillside, trial: Trial?) -> Hillside fails Refusal {
+  if trial is some(tried) { hill.plan_all(tried.player.color, tried.moves) }
+  hill
+}
