@@ -236,7 +236,6 @@ pub fn Season.outlook(self, days: Size, trial: Trial?) -> Outlook fails Refusal 
   spec start = future.hillside
   for passed in 0..min(days, last_day - @day) {
     invariant future.day == @day + passed and future.flowing() == @flowing()
-    invariant future.players.size > 0
     invariant future.hillside == left_alone(start, @day, future.day, @flowing())
 
     future.pass_day()

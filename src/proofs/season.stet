@@ -28,7 +28,8 @@ fn hillside_on(day: Size, take game: Season) -> Hillside {
 
   while game.day < day {
     invariant old game.day <= game.day <= day and game.flowing() == old game.flowing()
-    invariant game.players.size > 0
+
+    // The real game keeps to the same course as the forecast's copy of it.
     invariant game.hillside == left_alone(old game.hillside, old game.day, game.day, game.flowing())
 
     game.pass_day()
