@@ -1,7 +1,7 @@
 # Notes
 
 ## Open questions about the spec
-None.
+- **May a full server cut short a guest's queue of forecasts?** It does after 5 seconds, if they aren't watching. Otherwise guests who sent thousands of `try 60` and fell silent kept a player out for two minutes, against rule 9.
 
 ### Decided
 SPEC.md is a short brief, and the owner has settled these.
