@@ -1,7 +1,7 @@
 # Notes
 
 ## Open questions about the spec
-- **May a full server cut short a guest's queue of forecasts?** It does after 5 seconds, if they aren't watching. Otherwise guests who sent thousands of `try 60` and fell silent kept a player out for two minutes, against rule 9.
+- **May `undo` take back one move of a `do`, and leave the rest due?** It does, since a plan's moves are ordinary moves, and none of `undo`'s refusals covers them. So rule 12 is read as being about the `do` itself, and not about what its maker takes back afterward.
 
 ### Decided
 SPEC.md is a short brief, and the owner has settled these.
@@ -14,6 +14,7 @@ SPEC.md is a short brief, and the owner has settled these.
 - **A restart begins the day again.** So a server that restarts more often than `--day` never reaches a dawn.
 - **A guest who reads nothing may be dropped after 9 seconds,** with no goodbye and even when there's room, if they aren't watching and have asked for more than the network's buffers hold.
 - **A guest who hasn't finished a first line may give way in under 5 seconds,** when a full server has more than three such new connections.
+- **A full server may cut short a guest's queue of forecasts,** after 5 seconds, if they aren't watching.
 
 ## Rules that must always hold
 1. No water appears or vanishes. All that the springs gave is stored, has evaporated or has drained away.
@@ -25,10 +26,12 @@ SPEC.md is a short brief, and the owner has settled these.
 7. Once the server has confirmed my spring or my move, a crash doesn't lose it.
 8. No more than 32 guests watch at once, and no place is ever lost, however its watcher leaves. A guest is a connection that tends no spring this season.
 9. Guests who only watch or sit silent never keep me from my spring.
-10. A forecast comes true. If just its moves are made that day, and nobody joins or moves again, the map and everyone's spots on its day are exactly as it showed.
+10. A forecast comes true. If just its moves are made that day, and nobody joins or moves again, the map and everyone's spots on its day are exactly as it showed. An `undo` counts as moving again.
 11. Trying never changes the game, or anything that anybody is told afterward.
 12. A `do` is made and paid for whole or not at all, even if it meets a rival's move, a dawn or a crash.
 13. Twenty clients repeating `try 60` don't stop the dawns, or keep my move waiting over two seconds.
+14. Once an `undo` is confirmed, that move is never made, even after a crash.
+15. An `undo` gives me back just the effort that I paid, once, and never for a move that's made, even if it meets a dawn.
 
 ## Other rules that a player would notice
 ### Water
@@ -49,7 +52,9 @@ SPEC.md is a short brief, and the owner has settled these.
 - A notch cuts twigs and bedrock as it does stone, but is refused if it would reach the river's level.
 
 ### Moves and seasons
-- A move can be made anywhere, everyone sees it on the map before dawn (in place of the spot's other mark), and it can't be taken back. A spot takes one move a day, and the first to ask gets it.
+- A move can be made anywhere, and everyone sees it on the map before dawn (in place of the spot's other mark). A spot has at most one move due, and the first to ask gets it.
+- Until dawn, only a move's maker can take it back, from any connection that has their key. The spot then has its usual mark, anybody may work there that day, and later forecasts leave the move out.
+- `undo` gives the first of these refusals that applies, and then changes nothing: the wrong words, a bad spot, having no spring, the season being over, and having no move due there (which is also the answer for somebody else's move).
 - Springs are given out from the middle: rust, jade, gold, blue, plum, teal. A player can join on any day before the last.
 - Days pass only while the server runs, and only once somebody has joined. A day that can't be saved doesn't happen.
 - Players who tie for the most spots share the win. The finished hillside is on show for 15 days, and after that only its standings are kept, for one season.
