@@ -88,6 +88,13 @@ pub fn Hillside.plan_all(edit self, by: Color, moves: [Move]) fails Refusal {
   @planned += moves.map(move => Work { by, tool: move.tool, spot: move.spot })
 }
 
+// Takes back the work that a color has planned at a spot, and returns its tool.
+pub fn Hillside.unplan(edit self, by: Color, spot: Spot) -> Tool fails Refusal {
+  at = @planned.find_where(work => work.spot == spot and work.by == by)
+    else fail Refusal.nothing_due(spot)
+  @planned.remove(at).tool
+}
+
 // Whether each spot has got just the twigs that were planned for it, each in its planner's name.
 // Its height has changed by just the planned work, and perhaps one step of new stone.
 pub spec fn is_carried_out(planned: [Work], before: [Core], now: [Core]) -> Bool {

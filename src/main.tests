@@ -85,7 +85,8 @@ test "a newcomer who gets their name wrong and then mistypes isn't sent away" {
 test "whatever command a client begins with, and however it's answered, a slip is forgiven" {
   with_server(() => {
     for verb in [
-      "help", "join", "twig", "chip", "do", "try", "map", "look", "core", "score", "watch", "color",
+      "help", "join", "twig", "chip", "do", "undo", "try", "map", "look", "core", "score", "watch",
+      "color",
     ] {
       for at, words in ["", "a1", "z99", "off", "?", "a1 a2"] {
         client = "{verb}-{at}"
@@ -361,6 +362,8 @@ fn overhear(refused_joins: Int) -> (Text, List<Text>) {
       "try 9",
       "try 9 twig k4",
       "do twig k4 twig o2",
+      "undo o2",
+      "undo a1",
       "jion",
       "color on",
       "watch on",
@@ -921,5 +924,96 @@ test "a queue of forecasts is cut short only for a silent guest on a full server
     is_cut_short = is_full and first_line == "help" and silence == 6s
     expect (heard.count("Forecast") < 100) == is_cut_short
     expect heard.ends_with("Sorry, you've been silent too long. Goodbye.") == is_cut_short
+  })
+}
+
+fn nothing_due(spot: Str) -> Text { "Sorry, you have no move due at {spot}." }
+
+fn wait_for_day(day: Size) {
+  while not send("guest", "score").starts_with("Season 1, day {day} of") { wait(30s) }
+}
+
+test "a mistyped move is taken back once, and never made" {
+  with_ann_and_bo(() => {
+    expect send("Ann", "help").contains("\n  undo SPOT ")
+    _ = send("Ann", "twig K4")
+    expect send("Ann", "undo K4") == "You won't lay a twig at K4. You have 4 effort left."
+    expect send("Ann", "undo K4") == "Sorry, you have no move due at K4."
+    expect send("Ann", "twig K3").ends_with("You have 3 effort left.")
+
+    wait_for_day(20)
+    expect score_of("Ann").0 == 24 and score_of("Bo").0 == 20
+    core = send("Ann", "core K4")
+    expect core.starts_with("Core sample at K4") and not core.contains("twig")
+  })
+}
+
+test "an undo leaves the map, the score and the water as they were before the move" {
+  with_ann_and_bo(() => {
+    queries = ["map", "score", "water"]
+    before = queries.map(query => send("Ann", query))
+    _ = send("Ann", "chip K1")
+    expect moves_due() == "c K1"
+    expect send("Ann", "UNDO k1") == "You won't chip a notch at K1. You have 4 effort left."
+    expect send("Ann", "map").lines()[2][5 + 3 * 10] == '*'
+    expect queries.map(query => send("Ann", query)) == before
+  })
+}
+
+test "only its maker can take a move back, and then forecasts leave it out and its spot is free" {
+  with_ann_and_bo(() => {
+    _ = send("Bo", "twig O5")
+    expect send("Ann", "undo O5") == nothing_due("O5")
+    expect effort_of("Ann") == 4 and effort_of("Bo") == 3
+    expect ending_of(send("guest", "try 20"))
+      == "  R rust Ann: 0 now, 15 then\n  J jade Bo: 0 now, 9 then"
+
+    expect send("Bo", "undo O5") == "You won't lay a twig at O5. You have 4 effort left."
+    expect ending_of(send("guest", "try 20"))
+      == "  R rust Ann: 0 now, 19 then\n  J jade Bo: 0 now, 18 then"
+    expect send("Ann", "chip O5") == "At dawn you'll chip a notch at O5. You have 3 effort left."
+    expect send("Bo", "undo O5") == nothing_due("O5")
+  })
+}
+
+test "a move that's been made can't be taken back" {
+  with_ann_and_bo(() => {
+    _ = send("Ann", "twig K3")
+    wait_for_day(1)
+    expect send("Ann", "undo K3") == nothing_due("K3")
+    expect effort_of("Ann") == 3 and send("Ann", "core K3").contains("twig from Ann, day 1")
+  })
+}
+
+test "a plan's moves are taken back one at a time, even to a full ten effort" {
+  with_ann_and_bo(() => {
+    wait(48m)
+    expect send("Ann", "do {twigs(10)}").ends_with("You have 0 effort left.")
+    for row in 1..=10 {
+      expect send("Ann", "undo A{row}")
+        == "You won't lay a twig at A{row}. You have {row} effort left."
+      expect moves_due().count("t A") == 10 - row
+    }
+  })
+}
+
+test "an undo gets the first refusal that applies" {
+  scenarios.run(main, settings: ["--listen", "127.0.0.1:8090", "--day", "1s"], () => {
+    for name in ["Ann", "Bo"] { _ = join(name) }
+    for line in ["undo", "undo K4 K5", "undo Z9 K4"] { expect send("Ann", line) == other_words }
+    expect send("guest", "undo Z9") == bad_spot
+    expect send("guest", "undo K4") == no_spring
+
+    wait(362s)
+    expect send("Ann", "undo K4")
+      == "Sorry, this season is over. `score` says when the next one opens."
+    expect send("Ann", "undo Z9") == bad_spot
+    expect send("guest", "undo K4") == no_spring
+
+    // Ann is a guest once the next season opens, and her color is somebody else's.
+    wait(20s)
+    _ = join("Cy")
+    expect send("Cy", "twig K4").starts_with("At dawn")
+    expect send("Ann", "undo K4") == no_spring
   })
 }

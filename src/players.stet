@@ -44,6 +44,13 @@ pub fn Player.spend_effort(edit self, cost: Size) {
   @effort -= cost
 }
 
+// There's always room for it, since effort only builds up at dawn, which leaves no move due.
+pub fn Player.refund_move(edit self) {
+  require @effort < max_effort
+
+  @effort += 1
+}
+
 pub fn Player.regain_effort(edit self) {
   if @effort < max_effort { @effort += 1 }
 }

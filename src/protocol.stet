@@ -18,6 +18,7 @@ pub type Command =
   | resume(key: Text)
   | move(Tool, Spot)
   | do(List<Move>)
+  | undo(Spot)
   | forecast(days: Size, moves: List<Move>)
   | query(Query)
   | watch(Bool)
@@ -25,8 +26,8 @@ pub type Command =
   | quit
 
 const verbs: List<Text> = [
-  "help", "join", "resume", "twig", "chip", "do", "try", "map", "look", "core", "score", "water",
-  "watch", "color", "quit",
+  "help", "join", "resume", "twig", "chip", "do", "undo", "try", "map", "look", "core", "score",
+  "water", "watch", "color", "quit",
 ]
 
 pub const help = """
@@ -39,6 +40,7 @@ pub const help = """
     twig SPOT     lay a twig, which raises a spot such as K7 by {stone.twig_height} mm
     chip SPOT     chip a notch {stone.notch_depth} mm deep, which may uncover older stone
     do MOVES      make all of 1 to {max_moves} moves or none, as in: do twig K4 chip M5
+    undo SPOT     take back your move there before dawn, and get its effort back
     try DAYS      forecast the map and everyone's spots, 1 to {max_days} days from now
     try DAYS MOVES
                   forecast what those moves would gain and lose you, for free
@@ -64,6 +66,7 @@ pub fn parse(line: [u8]) -> Command? fails Refusal {
     ("twig", [spot]) => :move(:twig, parse_spot(spot))
     ("chip", [spot]) => :move(:chip, parse_spot(spot))
     ("do", [_, ..]) => :do(parse_moves(split_moves(words[1..])))
+    ("undo", [spot]) => :undo(parse_spot(spot))
     ("try", [days, ..]) => {
       pairs = split_moves(words[2..])
       :forecast(parse_days(days), parse_moves(pairs))

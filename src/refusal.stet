@@ -19,6 +19,7 @@ pub type Refusal =
   | no_free_place
   | bad_days
   | not_begun
+  | nothing_due(Spot)
   | too_little_effort(cost: Size, effort: Effort)
   // A plan has several moves, so these say which one is at fault.
   | twice_at(Spot)
@@ -43,6 +44,7 @@ pub fn Refusal.message(self) -> Text {
     :no_free_place => "too many people are watching. You can still use `map`."
     :bad_days => "a forecast is for 1 to 60 days."
     :not_begun => "nothing flows until somebody joins."
+    :nothing_due(spot) => "you have no move due at {grid.name(spot)}."
     :too_little_effort(cost, effort) => "that takes {cost} effort, and you have {effort}."
     :twice_at(spot) => "{grid.name(spot)} is in your plan twice."
     :busy_at(spot) => "someone is already working at {grid.name(spot)} today."

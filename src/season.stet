@@ -137,6 +137,16 @@ pub fn Season.make_moves(edit self, key: KeyHash, moves: [Move]) -> Effort fails
   @players[seat].effort
 }
 
+// Takes back the move that the player with this key has due at a spot. Returns its tool, and the
+// effort that they then have.
+pub fn Season.undo_move(edit self, key: KeyHash, spot: Spot) -> (Tool, Effort) fails Refusal {
+  seat = @players.find_where(player => player.has_key(key)) else fail Refusal.not_playing
+  if @is_over() { fail Refusal.season_over }
+  tool = @hillside.unplan(@players[seat].color, spot)
+  @players[seat].refund_move()
+  (tool, @players[seat].effort)
+}
+
 // Time stands still until somebody joins.
 pub fn Season.has_begun(self) -> Bool { not @players.is_empty() }
 

@@ -141,6 +141,7 @@ fn Session.run(edit self, edit connection: listener.Connection, command: Command
     :resume(key) => @resume(players.hash_key(key))
     :move(tool, spot) => make_move(@key else fail Refusal.not_playing, tool, spot)
     :do(moves) => make_moves(@key else fail Refusal.not_playing, moves)
+    :undo(spot) => undo_move(@key else fail Refusal.not_playing, spot)
     :forecast(days, moves) => {
       @give_way_if_silent(edit connection)
       connection.flush()  // so that the replies to earlier lines don't wait for this one
@@ -242,13 +243,22 @@ fn make_moves(key: KeyHash, moves: [Move]) -> Text {
   "{promises}\nYou have {effort} effort left."
 }
 
-fn promise(tool: Tool, spot: Spot) -> Text {
-  plan = match tool {
+// Finding the move and refunding it are one change, so no dawn or other undo can come between them.
+fn undo_move(key: KeyHash, spot: Spot) -> Text {
+  (tool, effort) =
+    database.change(rules.no_caller(), (state, _) => state.season.undo_move(key, spot))
+  "You won't {describe_move(tool, spot)}. You have {effort} effort left."
+}
+
+fn promise(tool: Tool, spot: Spot) -> Text { "At dawn you'll {describe_move(tool, spot)}." }
+
+fn describe_move(tool: Tool, spot: Spot) -> Text {
+  action = match tool {
     :twig => "lay a twig"
     :chip => "chip a notch"
   }
 
-  "At dawn you'll {plan} at {grid.name(spot)}."
+  "{action} at {grid.name(spot)}"
 }
 
 fn welcome(player: Player) -> Text {
