@@ -1017,3 +1017,100 @@ test "an undo gets the first refusal that applies" {
     expect send("Ann", "undo K4") == no_spring
   })
 }
+
+test "a move can be taken back after a crash, and stays so after another" {
+  with_server(() => {
+    key = join("Ann")
+    _ = join("Bo")
+    _ = send("Ann", "twig K3")
+    is_power_cut = each(false, true)
+    if is_power_cut { power_loss() } else { scenarios.kill() }
+    start([])
+    _ = send("later", "resume {key}")
+    expect send("later", "undo K3") == "You won't lay a twig at K3. You have 4 effort left."
+
+    if is_power_cut { power_loss() } else { scenarios.kill() }
+    start([])
+    expect effort_of("Ann") == 4 and moves_due() == ""
+    wait_for_day(20)
+    expect score_of("Ann").0 == 19 and score_of("Bo").0 == 18
+  })
+}
+
+test "when two connections take one move back at once, it's refunded once" {
+  with_server(() => {
+    key = join("Ann")
+    _ = join("Bo")
+    _ = send("again", "resume {key}")
+    for row in 1..=4 { _ = send("Ann", "twig A{row}") }
+    replies = simulate(only: [], () => tasks.map(["Ann", "again"], name => send(name, "undo A2")))
+    expect replies.sorted()
+      == [nothing_due("A2"), "You won't lay a twig at A2. You have 1 effort left."]
+
+    wait_for_day(1)
+    map = send("guest", "map")
+    expect effort_of("Ann") == 1 and drawing_in(map).trim_suffix(maps.legend).count("#") == 3
+    for row in 1..=4 {
+      expect send("guest", "core A{row}").contains("twig") == (row != 2)
+    }
+  })
+}
+
+test "a rival who meets an undo gets the spot and pays for it, or is refused for nothing" {
+  with_ann_and_bo(() => {
+    _ = send("Ann", "twig K4")
+    lines = [("Ann", "undo K4"), ("Bo", "chip K4")]
+    replies = simulate(only: [], () => tasks.map(lines, ((name, line)) => send(name, line)))
+    expect replies[0] == "You won't lay a twig at K4. You have 4 effort left."
+    expect effort_of("Ann") == 4
+    expect (moves_due(), effort_of("Bo"))
+      == if replies[1].starts_with("At dawn") { ("c K4", 3) } else { ("", 4) }
+  })
+}
+
+test "an undo that meets a dawn is refunded just if its move isn't made" {
+  with_server(() => {
+    _ = join("Ann")
+    _ = send("Ann", "twig A1")
+
+    // The undo is still being saved when dawn comes, or the dawn is when the undo comes.
+    (delay, is_in_time) = each((59s, true), (61s, false))
+    set_disk_fault(:slow(2s))
+    wait(delay)
+    reply = write_bytes("Ann", "undo A1\n", 30s).bytes().utf8_lossy().trim_end()
+    expect reply
+      == if is_in_time {
+        "You won't lay a twig at A1. You have 4 effort left."
+      } else {
+        nothing_due("A1")
+      }
+
+    wait(2m)
+    expect effort_of("Ann") == if is_in_time { 4 } else { 3 }
+    expect send("Ann", "core A1").contains("twig") == not is_in_time
+  })
+}
+
+test "an undo that can't be saved leaves the move due, and can be tried again" {
+  with_ann_and_bo(() => {
+    _ = send("Ann", "twig A1")
+    set_disk_fault(:full)
+    expect send("Ann", "undo A1") == "Sorry, the server can't save that now. Try again later."
+    expect effort_of("Ann") == 3 and moves_due() == "t A1"
+    set_disk_fault(:ok)
+    expect send("Ann", "undo A1") == "You won't lay a twig at A1. You have 4 effort left."
+  })
+}
+
+test "whatever fails, a move is either made or refunded, and a confirmed undo is kept" {
+  with_server(() => {
+    _ = join("Ann")
+    _ = send("Ann", "twig A1")
+    reply = simulate(() => send("Ann", "undo A1"))
+
+    while send("guest", "score").starts_with("Season 1, day 0 of") { wait(30s) }
+    is_made = send("guest", "core A1").contains("twig")
+    expect effort_of("Ann") == if is_made { 3 } else { 4 }
+    expect not (is_made and reply.starts_with("You won't"))
+  })
+}
