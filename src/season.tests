@@ -92,3 +92,43 @@ test "no day panics, on any hillside and with the most extreme play" (
 
   expect moves >= 20 and game.date() == (Int(number) + 1, 0)
 }
+
+type Seat = Int where 0 <= it < 3
+type NearSpot = Int where 9 <= it < 13
+type Step = move(Seat, Tool, NearSpot) | undo(Seat, NearSpot) | dawn
+type QuietDays = Int where 0 <= it <= 42  // By the last of these, everyone's effort is full.
+
+// `plain` never sees an undo. Just before each dawn, it gets the moves that weren't taken back.
+test "a game goes on as if the moves that were taken back had never been asked for" (
+  quiet_days: QuietDays,
+  steps: List<Step>,
+) {
+  set_time_limit(120s)
+  var game = with_players(1, 3)
+  for _ in 0..quiet_days { game.pass_day() }
+
+  var plain = copy game, due = List<(Seat, Tool, NearSpot)>()
+  for step in steps + [:dawn] {
+    match step {
+      :move(seat, tool, spot) => {
+        _ = game.make_move(key_of(seat), tool, spot) catch _ { continue }
+        due.push((seat, tool, spot))
+      }
+      :undo(seat, spot) => if due.find_where(move => move.0 == seat and move.2 == spot)
+          is some(at) {
+        tool = due.remove(at).1
+        effort = plain.players[seat].effort - due.count(move => move.0 == seat)
+        expect game.undo_move(key_of(seat), spot) == (tool, effort)
+      } else {
+        expect game.undo_move(key_of(seat), spot) fails :nothing_due(_)
+      }
+      :dawn => {
+        for (seat, tool, spot) in due { _ = plain.make_move(key_of(seat), tool, spot) }
+        due.clear()
+        game.pass_day()
+        plain.pass_day()
+        expect game == plain
+      }
+    }
+  }
+}
