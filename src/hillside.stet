@@ -25,6 +25,11 @@ pub type Hillside {
   pub readonly planned: List<Work> = [],
 }
   claim @cores.size == spot_count
+  // No spot has two moves due.
+  // allow(slow-guard): six players can afford at most 60 moves for one dawn
+  claim every at, work in @planned {
+    every earlier in 0..at { @planned[earlier].spot != work.spot }
+  }
 
 pub Hillside is store.Row
 
@@ -90,6 +95,14 @@ pub fn Hillside.plan_all(edit self, by: Color, moves: [Move]) fails Refusal {
 
 // Takes back the work that a color has planned at a spot, and returns its tool.
 pub fn Hillside.unplan(edit self, by: Color, spot: Spot) -> Tool fails Refusal {
+  claim succeeds == (old @planned).any(work => work.spot == spot and work.by == by)
+  claim if succeeds {
+    (old @planned).has(Work { by, tool: result, spot })
+      and @planned == (old @planned).filter(work => work.spot != spot)
+  } else {
+    @planned == old @planned
+  }
+
   at = @planned.find_where(work => work.spot == spot and work.by == by)
     else fail Refusal.nothing_due(spot)
   @planned.remove(at).tool

@@ -23,7 +23,7 @@ pub type Season {
 }
   // No two players share a spring.
   claim every seat, player in @players { Int(player.color) == seat }
-  // **Between dawns, whatever is done, a player's effort falls by just the moves that they plan.**
+  // **Between dawns, whatever is done, a player's effort and their moves due add up the same.**
   claim every pub method except [pass_day] {
     @hillside.cores == old @hillside.cores
       and @players.size >= (old @players).size
@@ -32,13 +32,28 @@ pub type Season {
           == player.effort + moves_by(player.color, old @hillside.planned)
       }
   }
+  // **No refund can take a player past the most effort that they may save.**
+  claim every pub method {
+    if (old self).can_refund_all() { @can_refund_all() }
+  }
+
+// Whether each move that's due is a player's, who has room for all of theirs to be refunded.
+spec fn Season.can_refund_all(self) -> Bool {
+  @hillside.planned.all(work => Int(work.by) < @players.size) and every player in @players {
+    player.effort + moves_by(player.color, @hillside.planned) <= 10
+  }
+}
 
 spec fn moves_by(color: Color, planned: [Work]) -> Int { planned.count(work => work.by == color) }
 
 pub Season is store.Row
 
 // A season's number is also the seed of its hillside.
-pub fn Season.new(number: Int) -> Season { Season { number, hillside: Hillside(number) } }
+pub fn Season.new(number: Int) -> Season {
+  claim result.can_refund_all()
+
+  Season { number, hillside: Hillside(number) }
+}
 
 pub fn Season.player_with(self, key: KeyHash) -> Player? {
   @players.first_where(player => player.has_key(key))
@@ -140,6 +155,27 @@ pub fn Season.make_moves(edit self, key: KeyHash, moves: [Move]) -> Effort fails
 // Takes back the move that the player with this key has due at a spot. Returns its tool, and the
 // effort that they then have.
 pub fn Season.undo_move(edit self, key: KeyHash, spot: Spot) -> (Tool, Effort) fails Refusal {
+  // **An undo takes back just its sender's move at that spot, and gives one effort to them alone.**
+  claim if succeeds {
+    @players.size == (old @players).size and any mover, payer in old @players {
+      payer.has_key(key)
+        and (old @hillside.planned).has(Work { by: payer.color, tool: result.0, spot })
+        and @hillside.planned == (old @hillside.planned).filter(work => work.spot != spot)
+        and result.1 == payer.effort + 1
+        and every seat, player in old @players {
+          @players[seat].effort == player.effort + if seat == mover { 1 } else { 0 }
+        }
+    }
+  }
+
+  // **An undo that's refused changes nothing.**
+  claim if fails { identical(self, old self) }
+
+  claim succeeds
+    == (old @day < last_day
+      and (old self).player_with(key) is some(player)
+      and (old @hillside.planned).any(work => work.spot == spot and work.by == player.color))
+
   seat = @players.find_where(player => player.has_key(key)) else fail Refusal.not_playing
   if @is_over() { fail Refusal.season_over }
   tool = @hillside.unplan(@players[seat].color, spot)

@@ -1,4 +1,4 @@
-// Why a forecast comes true. The server calls nothing here.
+// Why a forecast comes true, and an undo leaves no trace. The server calls nothing here.
 part of season
 
 // **If just a trial's moves are made, and nobody joins or moves again, the hillside on the
@@ -19,6 +19,38 @@ pub fn outlook_comes_true(game: Season, days: Size) -> Bool {
 
   outlook = game.outlook(days, none) catch _ { return game.players.is_empty() or game.day >= 360 }
   hillside_on(outlook.day, game) == outlook.hillside
+}
+
+// **A move that's taken back leaves the game exactly as it was before the move.**
+pub fn undo_leaves_no_trace(game: Season, key: KeyHash, tool: Tool, spot: Spot) -> Bool {
+  claim result
+
+  var real = copy game
+  _ = real.make_move(key, tool, spot) catch _ { return true }
+  _ = real.undo_move(key, spot) catch _ { return false }
+  real == game
+}
+
+// **Nobody is refunded twice for a move, or for one that a dawn has made.**
+pub fn is_refunded_once(take game: Season, key: KeyHash, spot: Spot, is_made: Bool) -> Bool {
+  claim result
+
+  if is_made {
+    game.pass_day()
+  } else {
+    _ = game.undo_move(key, spot) catch _ {}
+  }
+
+  _ = game.undo_move(key, spot) catch _ { return true }
+  false
+}
+
+// **A refund always fits,** in any game that began with Season.new.
+pub fn refund_fits(edit game: Season, key: KeyHash, spot: Spot) {
+  proved require game.can_refund_all()
+  claim never panics
+
+  _ = game.undo_move(key, spot) catch _ {}
 }
 
 // Lets the days pass, as the server's clock does.
