@@ -985,10 +985,11 @@ test "a move that's been made can't be taken back" {
   })
 }
 
-test "a plan's moves are taken back one at a time, even to a full ten effort" {
+test "single moves are taken back one at a time, even to a full ten effort" {
   with_ann_and_bo(() => {
     wait(48m)
-    expect send("Ann", "do {twigs(10)}").ends_with("You have 0 effort left.")
+    for row in 1..=10 { _ = send("Ann", "twig A{row}") }
+    expect effort_of("Ann") == 0
     for row in 1..=10 {
       expect send("Ann", "undo A{row}")
         == "You won't lay a twig at A{row}. You have {row} effort left."
@@ -1112,5 +1113,60 @@ test "whatever fails, a move is either made or refunded, and a confirmed undo is
     is_made = send("guest", "core A1").contains("twig")
     expect effort_of("Ann") == if is_made { 3 } else { 4 }
     expect not (is_made and reply.starts_with("You won't"))
+  })
+}
+
+test "an undo takes back the whole of a plan" {
+  with_ann_and_bo(() => {
+    _ = send("Ann", "do twig K3 twig O5")
+    expect send("Ann", "undo K3") == """
+      You won't lay a twig at K3.
+      You won't lay a twig at O5.
+      You have 4 effort left.
+      """
+    expect send("Ann", "undo O5") == nothing_due("O5")
+    expect moves_due() == ""
+
+    wait_for_day(20)
+    expect score_of("Ann").0 == 19 and score_of("Bo").0 == 18
+  })
+}
+
+test "a plan is still whole after a crash, and taking it back leaves another plan due" {
+  with_server(() => {
+    key = join("Ann")
+    _ = join("Bo")
+    for plan in ["do twig A1 chip A2", "do twig K3 twig O5"] { _ = send("Ann", plan) }
+    scenarios.kill()
+    start([])
+    _ = send("later", "resume {key}")
+    expect send("later", "undo A2") == """
+      You won't lay a twig at A1.
+      You won't chip a notch at A2.
+      You have 2 effort left.
+      """
+
+    scenarios.kill()
+    start([])
+    expect effort_of("Ann") == 2 and moves_due() == "t K3, t O5"
+    wait_for_day(20)
+    expect score_of("Ann").0 == 20 and score_of("Bo").0 == 9
+  })
+}
+
+// A build that didn't record plans saved this, once Ann and Bo had joined and she had sent
+// `do twig K3 twig O5`.
+const old_journal: [u8] = embed "../test/saves/single-moves.journal"
+
+test "the moves that are due in an older save count as single" {
+  settings = ["--listen", "127.0.0.1:8090", "--day", "1m"]
+  scenarios.run(main, settings: settings, files: [("data/state.1", old_journal)], () => {
+    _ = send("Ann", "resume cac9922ea4fd7be6bcc89ea3aaba5f4f")
+    expect send("Ann", "undo O5") == "You won't lay a twig at O5. You have 3 effort left."
+    _ = send("Ann", "do chip A1")
+    expect send("Ann", "undo A1") == "You won't chip a notch at A1. You have 3 effort left."
+
+    wait_for_day(20)
+    expect score_of("Ann").0 == 24 and score_of("Bo").0 == 20
   })
 }
