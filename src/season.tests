@@ -95,11 +95,13 @@ test "no day panics, on any hillside and with the most extreme play" (
 
 type Seat = Int where 0 <= it < 3
 type NearSpot = Int where 9 <= it < 13
-type Step = move(Seat, Tool, NearSpot) | undo(Seat, NearSpot) | dawn
+type Plan = List<(Tool, NearSpot)> where 1 <= it.size <= 3
+type Step = move(Seat, Tool, NearSpot) | do(Seat, Plan) | undo(Seat, NearSpot) | dawn
 type QuietDays = Int where 0 <= it <= 42  // By the last of these, everyone's effort is full.
 
-// `plain` never sees an undo. Just before each dawn, it gets the moves that weren't taken back.
-test "a game goes on as if the moves that were taken back had never been asked for" (
+// `plain` never sees an undo. Just before each dawn, it gets the moves and plans of which nothing
+// was taken back.
+test "a game goes on as if the moves and plans that were taken back had never been asked for" (
   quiet_days: QuietDays,
   steps: List<Step>,
 ) {
@@ -107,23 +109,36 @@ test "a game goes on as if the moves that were taken back had never been asked f
   var game = with_players(1, 3)
   for _ in 0..quiet_days { game.pass_day() }
 
-  var plain = copy game, due = List<(Seat, Tool, NearSpot)>()
+  var plain = copy game, due = List<(Seat, List<Move>)>()
   for step in steps + [:dawn] {
     match step {
       :move(seat, tool, spot) => {
         _ = game.make_move(key_of(seat), tool, spot) catch _ { continue }
-        due.push((seat, tool, spot))
+        due.push((seat, [Move { tool, spot }]))
       }
-      :undo(seat, spot) => if due.find_where(move => move.0 == seat and move.2 == spot)
-          is some(at) {
-        tool = due.remove(at).1
-        effort = plain.players[seat].effort - due.count(move => move.0 == seat)
-        expect game.undo_move(key_of(seat), spot) == (tool, effort)
-      } else {
-        expect game.undo_move(key_of(seat), spot) fails :nothing_due(_)
+      :do(seat, plan) => {
+        moves = plan.map(((tool, spot)) => Move { tool, spot })
+        _ = game.make_moves(key_of(seat), moves) catch _ { continue }
+        due.push((seat, moves))
+      }
+      :undo(seat, spot) => {
+        at = due.find_where(
+          ((by, moves)) => by == seat and moves.any(move => move.spot == spot)
+        ) else {
+          expect game.undo_move(key_of(seat), spot) fails :nothing_due(_)
+          continue
+        }
+
+        undone = due.remove(at).1
+        tool = undone.filter(move => move.spot == spot)[0].tool
+        paid = due.sum(((by, moves)) => if by == seat { moves.size } else { 0 })
+        expect game.undo_move(key_of(seat), spot) == (tool, plain.players[seat].effort - paid)
       }
       :dawn => {
-        for (seat, tool, spot) in due { _ = plain.make_move(key_of(seat), tool, spot) }
+        for (seat, moves) in due {
+          for move in moves { _ = plain.make_move(key_of(seat), move.tool, move.spot) }
+        }
+
         due.clear()
         game.pass_day()
         plain.pass_day()
