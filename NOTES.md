@@ -1,7 +1,7 @@
 # Notes
 
 ## Open questions about the spec
-- **May `undo` take back one move of a `do`, and leave the rest due?** It does, since a plan's moves are ordinary moves, and none of `undo`'s refusals covers them. So rule 12 is read as being about the `do` itself, and not about what its maker takes back afterward.
+None.
 
 ### Decided
 SPEC.md is a short brief, and the owner has settled these.
@@ -28,9 +28,9 @@ SPEC.md is a short brief, and the owner has settled these.
 9. Guests who only watch or sit silent never keep me from my spring.
 10. A forecast comes true. If just its moves are made that day, and nobody joins or moves again, the map and everyone's spots on its day are exactly as it showed. An `undo` counts as moving again.
 11. Trying never changes the game, or anything that anybody is told afterward.
-12. A `do` is made and paid for whole or not at all, even if it meets a rival's move, a dawn or a crash.
+12. A plan is made and paid for whole or not at all, even if its `do` meets a rival's move, a dawn or a crash, or an `undo` meets another `undo`, a dawn or a crash.
 13. Twenty clients repeating `try 60` don't stop the dawns, or keep my move waiting over two seconds.
-14. Once an `undo` is confirmed, that move is never made, even after a crash.
+14. Once an `undo` is confirmed, its moves are never made, even after a crash.
 15. An `undo` gives me back just the effort that I paid, once, and never for a move that's made, even if it meets a dawn.
 
 ## Other rules that a player would notice
@@ -54,6 +54,7 @@ SPEC.md is a short brief, and the owner has settled these.
 ### Moves and seasons
 - A move can be made anywhere, and everyone sees it on the map before dawn (in place of the spot's other mark). A spot has at most one move due, and the first to ask gets it.
 - Until dawn, only a move's maker can take it back, from any connection that has their key. The spot then has its usual mark, anybody may work there that day, and later forecasts leave the move out.
+- An `undo` of a plan lists its moves in their order, a line each, and then the effort. For a single move, or a `do` of one, it's all on one line. Moves that are due in a game that was saved without its plans count as single.
 - `undo` gives the first of these refusals that applies, and then changes nothing: the wrong words, a bad spot, having no spring, the season being over, and having no move due there (which is also the answer for somebody else's move).
 - Springs are given out from the middle: rust, jade, gold, blue, plum, teal. A player can join on any day before the last.
 - Days pass only while the server runs, and only once somebody has joined. A day that can't be saved doesn't happen.

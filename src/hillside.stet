@@ -16,7 +16,15 @@ pub data Move { tool: Tool, spot: Spot }
 
 // A player's move. It's carried out at dawn, just before the water flows, so the water always suits
 // the ground.
-pub data Work { by: Color, tool: Tool, spot: Spot }
+pub data Work {
+  by: Color,
+  tool: Tool,
+  spot: Spot,
+  first_spot: Spot? = none,  // Where its plan begins. It's none for a single move.
+}
+
+// A plan is known by its first spot, and a single move is a plan by itself.
+pub fn Work.plan_id(self) -> Spot { @first_spot else @spot }
 
 pub type Hillside {
   pub readonly cores: List<Core>,  // One for each spot.
@@ -29,6 +37,21 @@ pub type Hillside {
   // allow(slow-guard): six players can afford at most 60 moves for one dawn
   claim every at, work in @planned {
     every earlier in 0..at { @planned[earlier].spot != work.spot }
+  }
+  // A plan holds its first spot for as long as it's due, so no other plan can get the same id.
+  // allow(slow-guard): six players can afford at most 60 moves for one dawn
+  claim every work in @planned {
+    any first in @planned {
+      first.spot == work.plan_id() and first.plan_id() == first.spot and first.by == work.by
+    }
+  }
+  // **Whatever is done, a plan's moves all stay due, or none does.**
+  claim every pub method {
+    every work in old @planned {
+      every other in old @planned {
+        if other.plan_id() == work.plan_id() { @planned.has(other) == @planned.has(work) }
+      }
+    }
   }
 
 pub Hillside is store.Row
@@ -58,6 +81,7 @@ pub fn Hillside.work_at(self, spot: Spot) -> Work? {
 }
 
 pub fn Hillside.plan(edit self, work: Work) fails Refusal {
+  require work.first_spot is none
   claim if succeeds { @planned == old @planned + [work] } else { @planned == old @planned }
 
   if @work_at(work.spot) is not none { fail Refusal.spot_busy }
@@ -66,7 +90,7 @@ pub fn Hillside.plan(edit self, work: Work) fails Refusal {
 }
 
 pub spec fn work_of(by: Color, moves: [Move]) -> [Work] {
-  moves.map(move => Work { by, tool: move.tool, spot: move.spot })
+  moves.map(move => Work { by, tool: move.tool, spot: move.spot, first_spot: moves.first()?.spot })
 }
 
 // Whether each move has a free spot to itself, and no notch would reach the river.
@@ -90,22 +114,41 @@ pub fn Hillside.plan_all(edit self, by: Color, moves: [Move]) fails Refusal {
     if move.tool is :chip and not @cores[spot].can_be_chipped() { fail Refusal.too_low_at(spot) }
   }
 
-  @planned += moves.map(move => Work { by, tool: move.tool, spot: move.spot })
+  first_spot = moves.first()?.spot
+  @planned += moves.map(move => Work { by, tool: move.tool, spot: move.spot, first_spot })
 }
 
-// Takes back the work that a color has planned at a spot, and returns its tool.
-pub fn Hillside.unplan(edit self, by: Color, spot: Spot) -> Tool fails Refusal {
+// Takes back the whole of a color's plan that has work at a spot, and returns it in its order.
+pub fn Hillside.unplan(edit self, by: Color, spot: Spot) -> List<Work> fails Refusal {
   claim succeeds == (old @planned).any(work => work.spot == spot and work.by == by)
   claim if succeeds {
-    (old @planned).has(Work { by, tool: result, spot })
-      and @planned == (old @planned).filter(work => work.spot != spot)
+    is_taken_back(spot, result, old @planned, @planned) and result.all(work => work.by == by)
   } else {
     @planned == old @planned
   }
 
-  at = @planned.find_where(work => work.spot == spot and work.by == by)
+  claim if succeeds { @planned.all(work => work.spot != spot) }
+  claim if succeeds {
+    every color: Color {
+      (old @planned).count(work => work.by == color)
+        == @planned.count(work => work.by == color) + if color == by { result.size } else { 0 }
+    }
+  }
+
+  id = @planned.first_where(work => work.spot == spot and work.by == by)?.plan_id()
     else fail Refusal.nothing_due(spot)
-  @planned.remove(at).tool
+  undone = @planned.filter(work => work.plan_id() == id)
+  @planned.retain(work => work.plan_id() != id)
+  undone
+}
+
+// Whether `undone` is all of the plan that had work at a spot, and everything else is still due.
+pub spec fn is_taken_back(spot: Int, undone: [Work], before: [Work], now: [Work]) -> Bool {
+  any named in before {
+    named.spot == spot
+      and undone == before.filter(work => work.plan_id() == named.plan_id())
+      and now == before.filter(work => work.plan_id() != named.plan_id())
+  }
 }
 
 // Whether each spot has got just the twigs that were planned for it, each in its planner's name.

@@ -45,10 +45,10 @@ pub fn Player.spend_effort(edit self, cost: Size) {
 }
 
 // There's always room for it, since effort only builds up at dawn, which leaves no move due.
-pub fn Player.refund_move(edit self) {
-  require @effort < max_effort
+pub fn Player.refund_effort(edit self, cost: Size) {
+  require @effort + cost <= max_effort
 
-  @effort += 1
+  @effort += cost
 }
 
 pub fn Player.regain_effort(edit self) {

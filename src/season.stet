@@ -152,18 +152,21 @@ pub fn Season.make_moves(edit self, key: KeyHash, moves: [Move]) -> Effort fails
   @players[seat].effort
 }
 
-// Takes back the move that the player with this key has due at a spot. Returns its tool, and the
-// effort that they then have.
-pub fn Season.undo_move(edit self, key: KeyHash, spot: Spot) -> (Tool, Effort) fails Refusal {
-  // **An undo takes back just its sender's move at that spot, and gives one effort to them alone.**
+// Takes back the move that the player with this key has due at a spot, with the rest of its plan.
+// Returns those moves, and the effort that the player then has.
+pub fn Season.undo_move(edit self, key: KeyHash, spot: Spot) -> (List<Work>, Effort) fails Refusal {
+  // **An undo takes back just its sender's plan at that spot, and gives its cost to them alone.**
+  claim if succeeds {
+    hillside.is_taken_back(spot, result.0, old @hillside.planned, @hillside.planned)
+  }
+
   claim if succeeds {
     @players.size == (old @players).size and any mover, payer in old @players {
       payer.has_key(key)
-        and (old @hillside.planned).has(Work { by: payer.color, tool: result.0, spot })
-        and @hillside.planned == (old @hillside.planned).filter(work => work.spot != spot)
-        and result.1 == payer.effort + 1
+        and result.0.all(work => work.by == payer.color)
+        and result.1 == payer.effort + result.0.size
         and every seat, player in old @players {
-          @players[seat].effort == player.effort + if seat == mover { 1 } else { 0 }
+          @players[seat].effort == player.effort + if seat == mover { result.0.size } else { 0 }
         }
     }
   }
@@ -178,9 +181,9 @@ pub fn Season.undo_move(edit self, key: KeyHash, spot: Spot) -> (Tool, Effort) f
 
   seat = @players.find_where(player => player.has_key(key)) else fail Refusal.not_playing
   if @is_over() { fail Refusal.season_over }
-  tool = @hillside.unplan(@players[seat].color, spot)
-  @players[seat].refund_move()
-  (tool, @players[seat].effort)
+  undone = @hillside.unplan(@players[seat].color, spot)
+  @players[seat].refund_effort(undone.size)
+  (undone, @players[seat].effort)
 }
 
 // Time stands still until somebody joins.

@@ -129,10 +129,11 @@ test "a game goes on as if the moves and plans that were taken back had never be
           continue
         }
 
-        undone = due.remove(at).1
-        tool = undone.filter(move => move.spot == spot)[0].tool
+        (undone, effort) = game.undo_move(key_of(seat), spot)
+        asked = due.remove(at).1
+        expect undone.map(work => Move { tool: work.tool, spot: work.spot }) == asked
         paid = due.sum(((by, moves)) => if by == seat { moves.size } else { 0 })
-        expect game.undo_move(key_of(seat), spot) == (tool, plain.players[seat].effort - paid)
+        expect effort == plain.players[seat].effort - paid
       }
       :dawn => {
         for (seat, moves) in due {

@@ -243,11 +243,13 @@ fn make_moves(key: KeyHash, moves: [Move]) -> Text {
   "{promises}\nYou have {effort} effort left."
 }
 
-// Finding the move and refunding it are one change, so no dawn or other undo can come between them.
+// Finding the plan and refunding it are one change, so no dawn or other undo can come between them.
 fn undo_move(key: KeyHash, spot: Spot) -> Text {
-  (tool, effort) =
+  (undone, effort) =
     database.change(rules.no_caller(), (state, _) => state.season.undo_move(key, spot))
-  "You won't {describe_move(tool, spot)}. You have {effort} effort left."
+  lines = undone.map(work => "You won't {describe_move(work.tool, work.spot)}.").join("\n")
+  separator = if undone.size == 1 { " " } else { "\n" }
+  "{lines}{separator}You have {effort} effort left."
 }
 
 fn promise(tool: Tool, spot: Spot) -> Text { "At dawn you'll {describe_move(tool, spot)}." }

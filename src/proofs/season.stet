@@ -27,8 +27,32 @@ pub fn undo_leaves_no_trace(game: Season, key: KeyHash, tool: Tool, spot: Spot) 
 
   var real = copy game
   _ = real.make_move(key, tool, spot) catch _ { return true }
-  _ = real.undo_move(key, spot) catch _ { return false }
+  spec plan = real.hillside.planned[game.hillside.planned.size..]
+  (undone, _) = real.undo_move(key, spot) catch _ { return false }
+  proof takes_back_latest(spot, game.hillside.planned, plan, undone, real.hillside.planned)
   real == game
+}
+
+// **So does a plan, whichever of its moves is named,** and the undo lists them all in their order.
+pub fn plan_is_undone_whole(game: Season, key: KeyHash, moves: [Move], named: Size) -> Bool {
+  require named < moves.size
+  claim result
+
+  var real = copy game
+  _ = real.make_moves(key, moves) catch _ { return true }
+  spec plan = real.hillside.planned[game.hillside.planned.size..]
+  spot = moves[named].spot
+  (undone, _) = real.undo_move(key, spot) catch _ { return false }
+  proof takes_back_latest(spot, game.hillside.planned, plan, undone, real.hillside.planned)
+  real == game and undone.map(work => Move { tool: work.tool, spot: work.spot }) == moves
+}
+
+// A new plan has an id of its own, so taking it back leaves just what was due before it.
+proof fn takes_back_latest(spot: Int, earlier: [Work], plan: [Work], undone: [Work], now: [Work]) {
+  require hillside.is_taken_back(spot, undone, earlier + plan, now)
+  require plan.size > 0 and plan.all(work => work.plan_id() == plan[0].plan_id())
+  require earlier.all(work => work.spot != spot and work.plan_id() != plan[0].plan_id())
+  claim undone == plan and now == earlier
 }
 
 // **Nobody is refunded twice for a move, or for one that a dawn has made.**
