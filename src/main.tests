@@ -1170,3 +1170,56 @@ test "the moves that are due in an older save count as single" {
     expect score_of("Ann").0 == 24 and score_of("Bo").0 == 20
   })
 }
+
+test "a plan of ten is taken back in its own order, to a full ten effort" {
+  with_ann_and_bo(() => {
+    wait(48m)
+    rows = [3, 9, 1, 10, 5, 2, 8, 4, 7, 6]
+    _ = send("Ann", "do {rows.map(row => "twig A{row}").join(" ")}")
+    lines = rows.map(row => "You won't lay a twig at A{row}.\n").join("")
+    expect send("Ann", "undo A{each(3, 5, 6)}") == "{lines}You have 10 effort left."
+  })
+}
+
+test "when two connections take back different moves of one plan at once, it's refunded once" {
+  with_server(() => {
+    _ = send("again", "resume {join("Ann")}")
+    _ = send("Ann", "do twig A1 chip A2\ntwig A3")
+    lines = [("Ann", "undo A1"), ("again", "undo A2")]
+    replies = simulate(only: [], () => tasks.map(lines, ((name, line)) => send(name, line)))
+    undone = "You won't lay a twig at A1.\nYou won't chip a notch at A2.\nYou have 3 effort left."
+    expect replies == [undone, nothing_due("A2")] or replies == [nothing_due("A1"), undone]
+    expect effort_of("Ann") == 3 and moves_due() == "t A3"
+  })
+}
+
+// Returns how many of the first three spots from A1 down have a twig, once day 0 is over.
+fn twigs_laid() -> Size {
+  while send("guest", "score").starts_with("Season 1, day 0 of") { wait(30s) }
+  [1, 2, 3].count(row => send("guest", "core A{row}").contains("twig"))
+}
+
+test "a plan whose undo meets a dawn is all refunded or all made" {
+  with_server(() => {
+    _ = join("Ann")
+    _ = send("Ann", "do {twigs(3)}")
+
+    // The undo is still being saved when dawn comes, or the dawn is when the undo comes.
+    (delay, is_in_time) = each((59s, true), (61s, false))
+    set_disk_fault(:slow(2s))
+    wait(delay)
+    expect write_bytes("Ann", "undo A2\n", 30s).bytes().starts_with("You won't") == is_in_time
+    expect (twigs_laid(), effort_of("Ann")) == if is_in_time { (0, 4) } else { (3, 1) }
+  })
+}
+
+test "whatever fails, a plan is all made or all refunded, and a confirmed undo is kept" {
+  with_server(() => {
+    _ = join("Ann")
+    _ = send("Ann", "do {twigs(3)}")
+    reply = simulate(() => send("Ann", "undo A2"))
+
+    outcome = (twigs_laid(), effort_of("Ann"))
+    expect outcome == (0, 4) or (outcome == (3, 1) and not reply.starts_with("You won't"))
+  })
+}
