@@ -1223,3 +1223,21 @@ test "whatever fails, a plan is all made or all refunded, and a confirmed undo i
     expect outcome == (0, 4) or (outcome == (3, 1) and not reply.starts_with("You won't"))
   })
 }
+
+test "the first dawn comes a whole day after the first join, and a later join doesn't move it" {
+  scenarios.run(main, settings: ["--listen", "127.0.0.1:8090", "--day", "5s"], () => {
+    wait(4700ms)
+    joined_at = checkpoint().at
+    _ = join("Ann")
+    _ = send("Ann", "twig K4")
+    wait_until(joined_at + 3000)
+    _ = join("Bo")
+    wait_until(joined_at + 4000)
+    expect send("Ann", "undo K4") == "You won't lay a twig at K4. You have 4 effort left."
+    wait_until(joined_at + 6000)
+    expect send("Ann", "score").starts_with("Season 1, day 1 of")
+  })
+}
+
+// Waits until the scene's clock shows this many milliseconds.
+fn wait_until(time: Int) { wait(Duration.from_ms(time - checkpoint().at)) }
