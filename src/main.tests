@@ -1241,3 +1241,43 @@ test "the first dawn comes a whole day after the first join, and a later join do
 
 // Waits until the scene's clock shows this many milliseconds.
 fn wait_until(time: Int) { wait(Duration.from_ms(time - checkpoint().at)) }
+
+type Opening = first_season | next_season | after_restart | after_unsaved_join
+type Tenths = Int where 0 <= it <= 40
+
+test "however and whenever a season opens, its first dawns are a day and two days after that" (
+  opening: Opening,
+  before_first_join: Tenths,
+  before_second_join: Tenths,
+) {
+  set_time_limit(120s)
+  scenarios.run(main, settings: ["--listen", "127.0.0.1:8090", "--day", "5s"], () => {
+    match opening {
+      :first_season => {}
+      :next_season => {
+        _ = join("Cy")
+        wait(5s * 375 + 100ms, jumps: 400)
+      }
+      :after_restart => {
+        scenarios.kill()
+        start([])
+      }
+      :after_unsaved_join => {
+        set_disk_fault(:full)
+        expect send("Cy", "join Cy").starts_with("Sorry, the server can't save")
+        set_disk_fault(:ok)
+        wait(2s)
+      }
+    }
+
+    wait(100ms * before_first_join)
+    joined_at = checkpoint().at
+    _ = join("Ann")
+    wait(100ms * before_second_join)
+    _ = join("Bo")
+    for (since_join, day) in [(4900, 0), (5100, 1), (9900, 1), (10_100, 2)] {
+      wait_until(joined_at + since_join)
+      expect send("Ann", "score").contains(", day {day} of")
+    }
+  })
+}
