@@ -32,6 +32,7 @@ SPEC.md is a short brief, and the owner has settled these.
 13. Twenty clients repeating `try 60` don't stop the dawns, or keep my move waiting over two seconds.
 14. Once an `undo` is confirmed, its moves are never made, even after a crash.
 15. An `undo` gives me back just the effort that I paid, once, and never for a move that's made, even if it meets a dawn.
+16. Whoever opens a season gets a whole day 0.
 
 ## Other rules that a player would notice
 ### Water
@@ -57,7 +58,7 @@ SPEC.md is a short brief, and the owner has settled these.
 - An `undo` of a plan lists its moves in their order, a line each, and then the effort. For a single move, or a `do` of one, it's all on one line. Moves that are due in a game that was saved without its plans count as single.
 - `undo` gives the first of these refusals that applies, and then changes nothing: the wrong words, a bad spot, having no spring, the season being over, and having no move due there (which is also the answer for somebody else's move).
 - Springs are given out from the middle: rust, jade, gold, blue, plum, teal. A player can join on any day before the last.
-- Days pass only while the server runs, and only once somebody has joined. A day that can't be saved doesn't happen.
+- Days pass only while the server runs, and only once somebody has joined. A day that can't be saved doesn't happen. No command tells the time of dawn.
 - Players who tie for the most spots share the win. The finished hillside is on show for 15 days, and after that only its standings are kept, for one season.
 - Each season's number decides its hillside, so season 1 is the same on every server.
 

@@ -1281,3 +1281,17 @@ test "however and whenever a season opens, its first dawns are a day and two day
     }
   })
 }
+
+test "a season whose opening was hard to save still has a whole day 0" {
+  scenarios.run(main, settings: ["--listen", "127.0.0.1:8090", "--day", "1m"], () => {
+    _ = join("Cy")
+    wait(1m * 374 + 30s, jumps: 400)
+    set_disk_fault(each(:full, :error, :slow(70s)))
+    wait(32s)
+    set_disk_fault(:ok)
+    while not send("Ann", "join Ann").contains("Welcome") { wait(10s) }
+
+    wait(58s)
+    expect send("Ann", "score").starts_with("Season 2, day 0 of")
+  })
+}
