@@ -1295,3 +1295,31 @@ test "a season whose opening was hard to save still has a whole day 0" {
     expect send("Ann", "score").starts_with("Season 2, day 0 of")
   })
 }
+
+const key_overused = "Sorry, your key is in use on too many connections. Goodbye."
+
+// Whether all that has arrived is that goodbye, and the connection is closed.
+fn is_displaced(client: Str) -> Bool {
+  last = write_bytes(client, "", 1ms)
+  last.is_closed() and last.bytes().utf8_lossy() == "{key_overused}\n\n"
+}
+
+fn can_resume(client: Str, key: Str) -> Bool { send(client, "resume {key}").starts_with("Welcome") }
+
+fn is_answered(client: Str) -> Bool { send(client, "water").starts_with("The springs") }
+
+test "a key's fifth connection ends its oldest" {
+  with_server(() => {
+    key = join("Ann")
+    _ = join("Bo")
+    _ = send("Ann", "watch on")
+    for client in ["second", "third", "fourth", "fourth"] { expect can_resume(client, key) }
+    for client in ["Ann", "second", "third", "fourth"] { expect is_answered(client) }
+    expect can_resume("fifth", key)
+    expect is_displaced("Ann")
+
+    _ = send("third", "quit")
+    expect can_resume("sixth", key)
+    for client in ["Bo", "second", "fourth", "fifth", "sixth"] { expect is_answered(client) }
+  })
+}

@@ -1,14 +1,16 @@
 #!/usr/bin/env python3
-# Crowds a built server that can open only 128 files with guests, and then has a player get in.
-# The test runner sets PROGRAM and PORT.
+# Crowds a built server that can open only a few files, and then has a player get in.
+# The test runner sets PROGRAM.
 import os
 import socket
 import subprocess
+import tempfile
 import time
 from concurrent.futures import ThreadPoolExecutor
 
 FULL = "Sorry, the server is full. Goodbye.\n"
 NO_PLACE = "Sorry, too many people are watching. You can still use `map`.\n"
+KEY_OVERUSED = "Sorry, your key is in use on too many connections. Goodbye.\n"
 
 
 class Client:
@@ -30,12 +32,27 @@ class Client:
         return self.receive()
 
 
-def a_player_gets_past_watchers(port):
-    ann = Client(port)
-    key = ann.ask("join Ann").split()[-1]
-    ann.ask("quit")
-    assert ann.lines.read() == ""
+# Returns the player's key.
+def join_and_quit(port, name):
+    player = Client(port)
+    key = player.ask(f"join {name}").split()[-1]
+    player.ask("quit")
+    assert player.lines.read() == ""
+    return key
 
+
+# Tries once a second, as a player would.
+def resume_within_10_seconds(port, key):
+    deadline = time.monotonic() + 10
+    while (player := Client(port)).greeting == FULL and time.monotonic() < deadline:
+        time.sleep(1)
+
+    assert player.ask(f"resume {key}").startswith("Welcome")
+    assert time.monotonic() < deadline, "a player was kept out for over 10 seconds"
+
+
+def a_player_gets_past_watchers(port):
+    key = join_and_quit(port, "Ann")
     guests = [Client(port) for _ in range(80)]
     replies = [guest.ask("watch on") for guest in guests]
     time.sleep(12)
@@ -68,23 +85,39 @@ def a_newcomer_gets_past_queued_forecasts(port):
     a_newcomer_gets_past_silent_guests(port, b"try 60\n" * 5000)
 
 
-def run(case, port):
-    flags = ["--listen", f"127.0.0.1:{port}", "--data", f"data-{port}", "--day", "15s"]
-    limited = ["sh", "-c", 'ulimit -n 128 && exec "$@"', "sh", os.environ["PROGRAM"]]
+def a_player_gets_past_a_rivals_connections(port):
+    ann = Client(port)
+    key = ann.ask("join Ann").split()[-1]
+    bo_key = join_and_quit(port, "Bo")
+
+    connections = [ann]
+    for _ in range(100):
+        connections.append(Client(port))
+        assert connections[-1].ask(f"resume {key}").startswith("Welcome, Ann.")
+
+    resume_within_10_seconds(port, bo_key)
+    assert all(each.lines.read() == f"{KEY_OVERUSED}\n" for each in connections[:-4])
+    assert all("rust Ann" in each.ask("score") for each in connections[-4:])
+
+
+def run(max_files, case, *arguments):
+    folder = tempfile.mkdtemp(dir=".")
+    flags = ["--listen", "127.0.0.1:0", "--data", folder, "--day", "15s"]
+    limited = ["sh", "-c", f'ulimit -n {max_files} && exec "$@"', "sh", os.environ["PROGRAM"]]
     server = subprocess.Popen([*limited, *flags], stdout=subprocess.PIPE)
     try:
-        assert server.stdout.readline().startswith(b"listening")
-        case(port)
+        port = int(server.stdout.readline().split(b":")[-1])
+        case(port, *arguments)
     finally:
         server.kill()
 
 
 # The cases mostly wait, so they run side by side, each on a server of its own.
 cases = [
-    a_player_gets_past_watchers,
-    a_newcomer_gets_past_silent_guests,
-    a_newcomer_gets_past_queued_forecasts,
+    (128, a_player_gets_past_watchers),
+    (128, a_newcomer_gets_past_silent_guests),
+    (128, a_newcomer_gets_past_queued_forecasts),
+    (128, a_player_gets_past_a_rivals_connections),
 ]
-first_port = int(os.environ["PORT"])
-with ThreadPoolExecutor() as pool:
-    list(pool.map(run, cases, range(first_port, first_port + len(cases))))
+with ThreadPoolExecutor(len(cases)) as pool:
+    list(pool.map(lambda case: run(*case), cases))
