@@ -555,13 +555,14 @@ test "a place is freed when its watcher is dropped for not reading, or for half 
 
 const server_full = "Sorry, the server is full. Goodbye."
 
-// Runs a server that has room for just two connections.
-fn with_small_server(scenario: fn()) {
-  scenarios.run(small_main, settings: ["--listen", "127.0.0.1:8090", "--day", "1s"], scenario)
+// Runs a server that has room for just a few connections.
+fn with_small_server(room: Int = 2, scenario: fn()) {
+  settings = ["--listen", "127.0.0.1:8090", "--day", "1s"]
+  scenarios.run(() => small_main(room), settings: settings, scenario)
 }
 
-fn small_main() -> u8 {
-  run(listener.Options { ..talk.options, max_connections: 2 }) catch _ { return 1 }
+fn small_main(room: Int) -> u8 {
+  run(listener.Options { ..talk.options, max_connections: room }) catch _ { return 1 }
   0
 }
 
@@ -1321,5 +1322,76 @@ test "a key's fifth connection ends its oldest" {
     _ = send("third", "quit")
     expect can_resume("sixth", key)
     for client in ["Bo", "second", "fourth", "fifth", "sixth"] { expect is_answered(client) }
+  })
+}
+
+// Sends bytes, and doesn't wait for any reply. Returns what has arrived already.
+fn send_unread(client: Str, bytes: Str) -> Text {
+  scenarios.write_bytes_until(client, bytes, 0s, _ => true).bytes().utf8_lossy()
+}
+
+test "whatever a rival's silent connections last sent, they leave room for me" {
+  with_small_server(room: 6, () => {
+    keys = ["Ann", "Bo"].map(name => join(name))
+    for name in ["Ann", "Bo"] { scenarios.close(name) }
+
+    backlog = "map\n".repeat(each(0, 50, 200))
+    last_words = each("", "sco", "watch on\n", "quit\n", "resume 00\n", "x".repeat(300))
+    for i in 0..8 {
+      _ = send_unread("Ann-{i}", "resume {keys[0]}\n{backlog}{last_words}")
+      wait(100ms)
+    }
+
+    wait(8s)
+    for client in ["Bo", "Bo-again"] { expect can_resume(client, keys[1]) }
+  })
+}
+
+type Holder = Int where 0 <= it < 7
+type KeyAction = resume_ann | resume_bo | bad_key | quit | hang_up | long_line
+type KeyActions = List<(Holder, KeyAction)> where it.size <= 24
+
+test "whatever connections do, each key keeps just the four that took it last" (
+  actions: KeyActions,
+) {
+  with_server(() => {
+    keys = [join("c0"), join("c1")]
+    for holder in 2..5 { expect can_resume("c{holder}", keys[0]) }
+
+    // For each key, from the connection that has had it longest.
+    var holders: List<List<Holder>> = [[0, 2, 3, 4], [1]]
+
+    // In the end everyone takes Ann's key, which shows the order that it was held in.
+    for (holder, action) in actions + List.filled_by(7, i => (Holder(i), KeyAction.resume_ann)) {
+      client = "c{holder}"
+      seat = if action is :resume_ann { 0 } else { 1 }
+      match action {
+        :resume_ann | :resume_bo => {
+          expect can_resume(client, keys[seat])
+          if holders[seat].has(holder) { continue }
+        }
+        :bad_key => expect not can_resume(client, "00")
+        :quit => expect send(client, "quit") == "Goodbye."
+        :hang_up => _ = write_bytes(client, "sco", 1ms)
+        :long_line => _ = send(client, "x".repeat(300))
+      }
+
+      for edit own in holders { own.retain(other => other != holder) }
+      if action is :resume_ann | :resume_bo {
+        holders[seat].push(holder)
+      } else {
+        scenarios.close(client)
+      }
+
+      if holders[seat].size > 4 {
+        oldest = "c{holders[seat].remove(0)}"
+        expect is_displaced(oldest)
+        scenarios.close(oldest)
+      }
+    }
+
+    for holder in holders[0] + holders[1] {
+      expect send("c{holder}", "undo A1") == nothing_due("A1")
+    }
   })
 }
