@@ -167,13 +167,14 @@ test "moves cost effort, happen at dawn and are refused for nothing" {
   })
 }
 
-test "a player on five connections at once can't spend more effort than they have" {
+test "a player on four connections at once can't spend more effort than they have" {
   with_server(() => {
     key = join("ann")
     _ = join("bo")
-    for i in 0..5 { _ = send("ann-{i}", "resume {key}") }
-    replies = simulate(only: [], () => tasks.map_index(5, i => send("ann-{i}", "twig a{i + 1}")))
-    expect replies.count(reply => reply.starts_with("At dawn")) == 4
+    _ = send("ann", "twig a5")
+    for i in 0..4 { _ = send("ann-{i}", "resume {key}") }
+    replies = simulate(only: [], () => tasks.map_index(4, i => send("ann-{i}", "twig a{i + 1}")))
+    expect replies.count(reply => reply.starts_with("At dawn")) == 3
     expect send("bo", "twig b1").ends_with("You have 3 effort left.")
   })
 }

@@ -73,7 +73,7 @@ def play_season(pool):
     for number in range(20):
         client, line = Client(), "try 60"
         if number >= 10:
-            client.ask(f"resume {keys[0]}")
+            client.ask(f"resume {keys[number % len(keys)]}")
             line += f" {TEN_MOVES}"
         counts.append(pool.submit(keep_trying, client, line, 100 * (number % 2)))
 

@@ -1,5 +1,5 @@
 #!/usr/bin/env python3
-# Plays a whole season on the built server, with six busy players and 200 watchers.
+# Plays a whole season on the built server, with six busy players, 50 watchers and 150 idle guests.
 # The test runner sets PROGRAM and PORT.
 import os
 import random
@@ -31,20 +31,20 @@ class Client:
 
 def play_season():
     # Only the first watcher reads, so the others fall as far behind as they can.
-    watchers = [Client() for _ in range(200)]
-    for watcher in watchers:
-        watcher.ask("color on")
+    guests = [Client() for _ in range(200)]
+    for guest in guests:
+        guest.ask("color on")
 
+    watchers = guests[:50]
     for watcher in watchers[:32]:
         assert watcher.ask("watch on").startswith("Season 1")
 
     players = [Client() for _ in range(6)]
-    for seat, player in enumerate(players):
-        welcome = player.ask(f"join player{seat}")
-        assert welcome.startswith("Welcome")
+    welcomes = [player.ask(f"join player{seat}") for seat, player in enumerate(players)]
+    assert all(welcome.startswith("Welcome") for welcome in welcomes)
 
-    # Only 32 guests can watch, so the rest borrow a player's key.
-    for watcher in watchers[32:]:
+    # Only 32 guests can watch, so the rest use each key's other three connections.
+    for watcher, welcome in zip(watchers[32:], welcomes * 3):
         watcher.ask(f"resume {welcome.split()[-1]}")
         assert watcher.ask("watch on").startswith("Season 1")
 

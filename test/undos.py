@@ -1,5 +1,5 @@
 #!/usr/bin/env python3
-# Six players, on five connections each, keep making moves and taking them back while dawns pass on
+# Six players, on four connections each, keep making moves and taking them back while dawns pass on
 # the built server. That's free, so effort doesn't limit how much they ask it to save.
 # The test runner sets PROGRAM and PORT.
 import os
@@ -13,7 +13,7 @@ from contextlib import contextmanager
 
 port = int(os.environ["PORT"])
 SPOTS = ["A20", "B20", "C20", "D20", "E20", "F20"]  # One for each player.
-CONNECTIONS = 5
+CONNECTIONS = 4
 
 
 class Client:
