@@ -33,6 +33,7 @@ SPEC.md is a short brief, and the owner has settled these.
 14. Once an `undo` is confirmed, its moves are never made, even after a crash.
 15. An `undo` gives me back just the effort that I paid, once, and never for a move that's made, even if it meets a dawn.
 16. Whoever opens a season gets a whole day 0.
+17. A key works on four connections at most. With 128 files, a rival's silent connections don't keep me from my spring for over 10 seconds.
 
 ## Other rules that a player would notice
 ### Water
@@ -71,7 +72,9 @@ SPEC.md is a short brief, and the owner has settled these.
 
 ### Connections
 - A name is 1 to 16 ASCII letters or digits. Commands, spots and names ignore case.
-- A key lasts for one season, and works on several connections at once. A lost one can't be replaced, even if the connection broke before it arrived.
+- A fifth connection to take a key ends the one that has had it longest, with "Sorry, your key is in use on too many connections. Goodbye." That one finishes a command that it has begun, and begins no other. Resuming with the same key again changes nothing, and a connection stops counting when it ends or takes another key.
+- A connection that's sent away like that has a second and a half to catch up in reading, or it may miss the goodbye.
+- A key lasts for one season. A lost one can't be replaced, even if the connection broke before it arrived.
 - A connection is closed after a wrong key, a line of over 256 bytes, or a first line that isn't a command.
 - A watching guest's place is freed by `watch off`, by a successful `join` or `resume` (after which they go on watching), and by the connection ending. A guest who was refused a place isn't given one later, unless they ask again.
 - When a season opens, a player who was watching takes a free place. If there's none, they're refused once, and stop watching.

@@ -29,7 +29,9 @@ fn serve(options: Options, limits: listener.Options) {
     port => Console.line("listening on {options.listen.line_with_port(port)}"),
     connection => talk.handle_connection(edit connection),
     talk.send_goodbye,
-    background: () => days.keep_passing(options.day),
+    background: () => {
+      _ = tasks.all(() => days.keep_passing(options.day), crowd.keep_patrolling)
+    },
   )
   if not has_listened { tasks.quit(1) }
 }

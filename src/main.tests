@@ -1396,3 +1396,31 @@ test "whatever connections do, each key keeps just the four that took it last" (
     }
   })
 }
+
+test "a connection that loses its key finishes the command that it began, and begins no other" {
+  with_server(() => {
+    key = join("Ann")
+    set_disk_fault(:slow(each(1s, 4s)))
+    _ = send_unread("Ann", "twig A1\ntwig A2\nresume {key}\n")
+    for i in 0..4 { expect can_resume("Ann-{i}", key) }
+
+    wait(10s)
+    expect listen("Ann")
+      == "At dawn you'll lay a twig at A1. You have 3 effort left.\n\n{key_overused}"
+    expect moves_due() == "t A1"
+    for i in 0..4 { expect is_answered("Ann-{i}") }
+  })
+}
+
+test "when seven connections resume at once, all are welcomed and four stay" {
+  with_server(() => {
+    key = join("Ann")
+    _ = send_unread("Ann", "sco")
+    replies = simulate(only: [], () => tasks.map_index(7, i => send("Ann-{i}", "resume {key}")))
+    expect replies.all(reply => reply.starts_with("Welcome, Ann."))
+    expect is_displaced("Ann")
+
+    was_told = List.filled_by(7, i => replies[i].ends_with(key_overused) or is_displaced("Ann-{i}"))
+    expect was_told.count(is_out => is_out) == 3
+  })
+}

@@ -4,6 +4,7 @@ import codec
 import cores
 import error
 import net
+import tasks
 import server/listener
 import server/rules
 import server/saved_state
@@ -54,21 +55,53 @@ type Session {
 
 pub fn handle_connection(edit connection: listener.Connection) {
   var session = Session { presence: Crowd.enter(), heard_at: Clock.monotonic() }
-  send(edit connection, greeting)
-  while not session.is_over {
+  session.converse(edit connection) catch reason {
+    session.finish(edit connection)
+    fail reason
+  }
+
+  session.finish(edit connection)
+}
+
+// A connection that's dismissed finishes the command that it has begun, and begins no other.
+fn Session.converse(edit self, edit connection: listener.Connection) {
+  @send(edit connection, greeting)
+  while not @is_over and @dismissal() is none {
     // A client that falls behind skips to the latest map, so it needs no outbox.
-    if session.watched is some(date) and date != database.state().season.date() {
-      send(edit connection, session.watch() catch reason { session.refuse(reason) })
+    if @watched is some(date) and date != database.state().season.date() {
+      map = @watch() catch reason { @refuse(reason) }
+      @send(edit connection, map)
+      continue
     }
 
     is_queued = connection.buffered_size() > 0
-    line = session.next_line(edit connection) else continue
-    if not is_queued { session.heard_at = Clock.monotonic() }
-    reply = session.respond(edit connection, line) else continue
-    session.has_had_reply = true
-    send(edit connection, reply)
+    line = tasks.cancel_on_wake(@presence.alarms.stop_reading, () => @next_line(edit connection))
+      else continue
+    if @dismissal() is not none { return }
+    if not is_queued { @heard_at = Clock.monotonic() }
+    reply = @respond(edit connection, line) else continue
+    @has_had_reply = true
+    @send(edit connection, reply)
   }
 }
+
+// Sends the last replies while the connection still counts, since the listener would let a client
+// that's slow to read them keep its room.
+fn Session.finish(self, edit connection: listener.Connection) {
+  dismissal = @dismissal() else return @flush(edit connection)
+  why = match dismissal {
+    :key_overused => "your key is in use on too many connections"
+  }
+
+  @send(edit connection, "Sorry, {why}. Goodbye.")
+  @flush(edit connection)
+  connection.mark_idle()
+
+  // After a normal end, the listener would wait longer for the client.
+  fail listener.EndReason.closed
+}
+
+fn Session.dismissal(self) -> crowd.Dismissal? { Crowd.dismissal(@presence.ticket) }
 
 // Returns none if a day dawns first, when a watcher is due a map and a player's key may have
 // expired.
@@ -106,7 +139,13 @@ fn Session.give_way_if_silent(self, edit connection: listener.Connection) {
 }
 
 // Every message ends with an empty line, so that a client can tell where it stops.
-fn send(edit connection: listener.Connection, message: Str) { connection.send("{message}\n\n") }
+fn Session.send(self, edit connection: listener.Connection, message: Str) {
+  tasks.cancel_on_wake(@presence.alarms.stop_writing, () => connection.send("{message}\n\n"))
+}
+
+fn Session.flush(self, edit connection: listener.Connection) {
+  tasks.cancel_on_wake(@presence.alarms.stop_writing, () => connection.flush())
+}
 
 // Returns none for a blank line, which gets no reply.
 fn Session.respond(edit self, edit connection: listener.Connection, line: [u8]) -> Text? {
@@ -144,7 +183,7 @@ fn Session.run(edit self, edit connection: listener.Connection, command: Command
     :undo(spot) => undo_move(@key else fail Refusal.not_playing, spot)
     :forecast(days, moves) => {
       @give_way_if_silent(edit connection)
-      connection.flush()  // so that the replies to earlier lines don't wait for this one
+      @flush(edit connection)  // so that the replies to earlier lines don't wait for this one
       @look_ahead(days, moves)
     }
     :query(query) => reports.answer(database.state().season, query, @style)
@@ -227,6 +266,7 @@ fn Session.resume(edit self, key: KeyHash) -> Text {
 }
 
 fn Session.become_player(edit self, key: KeyHash) {
+  Crowd.give_key(@presence.ticket, key, Clock.monotonic())
   @key = key
   @place = none
 }
