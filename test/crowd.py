@@ -5,12 +5,16 @@ import os
 import socket
 import subprocess
 import tempfile
+import threading
 import time
+import traceback
 from concurrent.futures import ThreadPoolExecutor
+from contextlib import suppress
 
 FULL = "Sorry, the server is full. Goodbye.\n"
 NO_PLACE = "Sorry, too many people are watching. You can still use `map`.\n"
 KEY_OVERUSED = "Sorry, your key is in use on too many connections. Goodbye.\n"
+FAST = 20_000_000  # bytes a second
 
 
 class Client:
@@ -100,6 +104,41 @@ def a_player_gets_past_a_rivals_connections(port):
     assert all("rust Ann" in each.ask("score") for each in connections[-4:])
 
 
+def keep_reading(guests, bytes_per_second, stop):
+    while bytes_per_second and not stop.wait(0.05):
+        for guest in guests:
+            with suppress(BlockingIOError, ConnectionError):
+                guest.socket.recv(bytes_per_second // 20)
+
+
+# Five players, the watchers and the guests fill the server. Each guest sends the backlog in one
+# write, and then only reads.
+def a_player_gets_past_backlogs(port, watcher_count, guest_count, backlog, bytes_per_second):
+    staying = [Client(port) for _ in range(5 + watcher_count)]
+    for seat, client in enumerate(staying):
+        client.ask(f"join p{seat}" if seat < 5 else "watch on")
+
+    key = join_and_quit(port, "p5")
+    guests = []
+    for _ in range(guest_count):
+        guests.append(Client(port))
+        guests[-1].ask("score")
+
+    assert Client(port).greeting == FULL
+    for guest in guests:
+        guest.socket.sendall(backlog)
+        guest.socket.setblocking(False)
+
+    stop = threading.Event()
+    threading.Thread(target=keep_reading, args=(guests, bytes_per_second, stop)).start()
+    try:
+        resume_within_10_seconds(port, key)
+    finally:
+        stop.set()
+
+    assert all(client.ask("score").startswith("Season 1") for client in staying)
+
+
 def run(max_files, case, *arguments):
     folder = tempfile.mkdtemp(dir=".")
     flags = ["--listen", "127.0.0.1:0", "--data", folder, "--day", "15s"]
@@ -112,12 +151,23 @@ def run(max_files, case, *arguments):
         server.kill()
 
 
-# The cases mostly wait, so they run side by side, each on a server of its own.
+# A few cases run side by side, each on a server of its own. The first three mostly wait.
 cases = [
     (128, a_player_gets_past_watchers),
     (128, a_newcomer_gets_past_silent_guests),
     (128, a_newcomer_gets_past_queued_forecasts),
     (128, a_player_gets_past_a_rivals_connections),
+    (64, a_player_gets_past_backlogs, 32, 3, b"try 60\r\n" * 20_000, FAST),
+    (64, a_player_gets_past_backlogs, 32, 3, b"try 10\n" * 20_000, FAST),
+    (64, a_player_gets_past_backlogs, 0, 35, b"map\n" * 10_000, 200_000),
+    (1024, a_player_gets_past_backlogs, 0, 699, b"join x\n" * 8000, FAST),
+    (1024, a_player_gets_past_backlogs, 0, 699, b"join x\n" * 8000, 0),
 ]
-with ThreadPoolExecutor(len(cases)) as pool:
-    list(pool.map(lambda case: run(*case), cases))
+with ThreadPoolExecutor(4) as pool:
+    jobs = [pool.submit(run, *case) for case in cases]
+
+failures = {number: job.exception() for number, job in enumerate(jobs, 1) if job.exception()}
+for failure in failures.values():
+    traceback.print_exception(failure)
+
+assert not failures, f"cases {list(failures)} failed"
