@@ -1424,3 +1424,60 @@ test "when seven connections resume at once, all are welcomed and four stay" {
     expect was_told.count(is_out => is_out) == 3
   })
 }
+
+// A guest sends a backlog in one write. Then they only read, this much every tenth of a second, for
+// 20 seconds. Returns what they read.
+fn send_and_read_slowly(backlog: Str, pace: Size) -> Text {
+  :ok(guest) = Net.connect("127.0.0.1", scenarios.port) else panic("the server isn't listening")
+  _ = Net.write(guest, backlog)
+  var heard = List<u8>()
+  for _ in 0..200 {
+    _ = Net.read_some(guest, edit heard, pace)
+    _ = tasks.sleep(100ms)
+  }
+
+  heard.utf8_lossy()
+}
+
+test "whatever silent guests have queued, and however they read, they give way in 10 seconds" {
+  set_time_limit(120s)
+  with_small_server(room: 3, () => {
+    key = join("ann")
+    line = each("HELP\r", "try 1\r", "join ann", " ")
+    last_words = each("", "sco", "quit\n", "x".repeat(300))
+    backlog = "map\n{line}\n".repeat(each(80, 400)) + last_words
+    pace = each(0, 1500, 6000)
+    _ = tasks.all(
+      () => {
+        wait(9s)  // A player who tries once a second may come a second later.
+        expect can_resume("newcomer", key) and is_answered("ann")
+      },
+      () => tasks.map_index(2, _ => send_and_read_slowly(backlog, pace)),
+    )
+  })
+}
+
+test "a server with room answers every line of a backlog that's read slowly" {
+  with_small_server(room: 3, () => {
+    _ = join("ann")
+    expect send_and_read_slowly("map\n".repeat(300), 4000).count(maps.legend) == 300
+  })
+}
+
+test "a guest who waits for each reply keeps their room on a full server" {
+  with_small_server(() => {
+    _ = join("ann")
+
+    // They may send several lines at a time, or begin the next one early.
+    _ = send_unread("guest", "sc")
+    (words, rest) = each(("ore\n", "sc"), ("ore\nmap\ntry 1\n", "sc"), ("ore\nsc", ""))
+    pause = each(0s, 4s)
+    since = checkpoint().at
+    while checkpoint().at - since < 20_000 {
+      expect write_bytes("guest", words, 1s).bytes().contains("Season 1")
+      _ = send_unread("guest", rest)
+      wait(pause)
+      expect not gives_way("guest")
+    }
+  })
+}

@@ -162,6 +162,9 @@ cases = [
     (64, a_player_gets_past_backlogs, 0, 35, b"map\n" * 10_000, 200_000),
     (1024, a_player_gets_past_backlogs, 0, 699, b"join x\n" * 8000, FAST),
     (1024, a_player_gets_past_backlogs, 0, 699, b"join x\n" * 8000, 0),
+    # These replies fit in the system's buffers, so the server is done long before the guests are.
+    (128, a_player_gets_past_backlogs, 32, 43, b"map\n" * 500, 50_000),
+    (128, a_player_gets_past_backlogs, 32, 43, b"map\n" * 500 + b"quit\n", 50_000),
 ]
 with ThreadPoolExecutor(4) as pool:
     jobs = [pool.submit(run, *case) for case in cases]
