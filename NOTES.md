@@ -14,7 +14,12 @@ SPEC.md is a short brief, and the owner has settled these.
 - **A restart begins the day again.** So a server that restarts more often than `--day` never reaches a dawn.
 - **A guest who reads nothing may be dropped after 9 seconds,** with no goodbye and even when there's room, if they aren't watching and have asked for more than the network's buffers hold.
 - **A guest who hasn't finished a first line may give way in under 5 seconds,** when a full server has more than three such new connections.
-- **A full server may cut short a guest's queue of forecasts,** after 5 seconds, if they aren't watching.
+- **A full server may cut short a guest who has kept it answering for 5 seconds without a pause,** if they aren't watching, since queued lines may look like new ones.
+- **A stream that crosses a spillway colors the pool.**
+- **Holding a spot with a move, and taking it back before dawn, is allowed and free.**
+- **A flood of new connections may push out a player who hasn't yet sent their key.**
+- **A nearly full server limits the connections from one Internet address,** players' included.
+- **A backup is restored only while the server is stopped.**
 
 ## Rules that must always hold
 1. No water appears or vanishes. All that the springs gave is stored, has evaporated or has drained away.
@@ -25,7 +30,7 @@ SPEC.md is a short brief, and the owner has settled these.
 6. Only I can spend my effort, and nobody gets a move without paying for it.
 7. Once the server has confirmed my spring or my move, a crash doesn't lose it.
 8. No more than 32 guests watch at once, and no place is ever lost, however its watcher leaves. A guest is a connection that tends no spring this season.
-9. Guests who only watch or sit silent never keep me from my spring.
+9. Guests who only watch or sit silent never keep me from my spring. With 128 files, their backlogs don't hold me up for over 10 seconds, whatever they've queued and however they read.
 10. A forecast comes true. If just its moves are made that day, and nobody joins or moves again, the map and everyone's spots on its day are exactly as it showed. An `undo` counts as moving again.
 11. Trying never changes the game, or anything that anybody is told afterward.
 12. A plan is made and paid for whole or not at all, even if its `do` meets a rival's move, a dawn or a crash, or an `undo` meets another `undo`, a dawn or a crash.
@@ -73,11 +78,11 @@ SPEC.md is a short brief, and the owner has settled these.
 ### Connections
 - A name is 1 to 16 ASCII letters or digits. Commands, spots and names ignore case.
 - A fifth connection to take a key ends the one that has had it longest, with "Sorry, your key is in use on too many connections. Goodbye." That one finishes a command that it has begun, and begins no other. Resuming with the same key again changes nothing, and a connection stops counting when it ends or takes another key.
-- A connection that's sent away like that has a second and a half to catch up in reading, or it may miss the goodbye.
 - A key lasts for one season. A lost one can't be replaced, even if the connection broke before it arrived.
 - A connection is closed after a wrong key, a line of over 256 bytes, or a first line that isn't a command.
 - A watching guest's place is freed by `watch off`, by a successful `join` or `resume` (after which they go on watching), and by the connection ending. A guest who was refused a place isn't given one later, unless they ask again.
 - When a season opens, a player who was watching takes a free place. If there's none, they're refused once, and stop watching.
 - On a full server, a guest who isn't watching gives way to a newcomer after 10 silent seconds, and may after 5. They're told that they've been silent too long, or, if they haven't finished a line, that the server is full. Taking over 5 seconds to finish a line counts as silence.
-- Forecasts that are queued behind a guest's earlier lines don't keep their room. After 5 seconds of those, a full server tells a guest who isn't watching that they've been silent too long, without waiting for a newcomer, and the rest go unanswered. If they aren't reading, that time counts toward their 9 seconds.
+- Reading isn't talking, and nor is a line that arrives before the one ahead of it has been answered. After 5 silent seconds, a full server sends away every guest who isn't watching and has had lines or replies outstanding in the last 3. It doesn't wait for a newcomer. They're told that they've been silent too long, and their other lines go unanswered. One whose `join` is being saved stays if it succeeds.
+- A connection that's sent away for its backlog or its key has a second and a half to catch up in reading, or it may miss the goodbye.
 - A guest who isn't watching is disconnected after 30 silent minutes, and a player becomes a guest when the next season opens. Anyone is disconnected who takes over a minute between the start of a line and its end. A watcher who falls behind skips to the latest map, and any client that reads nothing of what it's sent for a minute is dropped, or for 9 seconds if it's a guest who isn't watching. That time only starts once the network's buffers are full.

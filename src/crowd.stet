@@ -1,7 +1,18 @@
 // The open connections, and which of them have to leave.
+import net
 import tasks { Notify }
 import ./keyring { Keyring }
 import ./players { KeyHash }
+import ./season { Season }
+import ./state { database }
+
+// How long a guest may be silent on a full server. It's what the listener allows.
+const guest_silence = 5s
+
+// The listener evicts an idle guest when a newcomer needs the room, but counts their silence from
+// when they caught up with their replies. A guest who did so this long ago is left to it, and still
+// gives way within 10 seconds of their last line.
+const settling_time = 3s
 
 // How long a connection that's dismissed has to read its last replies and its goodbye.
 const parting_time = 1500ms
@@ -12,14 +23,18 @@ const patrol_needed = Notify.new()
 pub shared port Crowd = Headcount {
   enter,
   leave,
-  is_full,
   give_key,
+  hear,
+  set_activity,
   dismissal,
   needs_patrol,
   patrol,
 }
 
-pub type Dismissal = key_overused
+pub type Dismissal = key_overused | silent
+
+// What the server is doing for a connection. A watcher counts as watching even while it's answered.
+pub type Activity = watching | answering | waiting
 
 // These end a connection's waits for its client: the first when it's dismissed, and the second once
 // its parting time is up.
@@ -30,7 +45,15 @@ pub unique type Presence { pub readonly ticket: Int, pub readonly alarms: Alarms
   cleanup Crowd.leave(ticket)
 
 data Parting { reason: Dismissal, deadline: MonotonicTime }
-data Visit { alarms: Alarms, parting: Parting? = none }
+
+data Visit {
+  socket: net.ConnId,
+  alarms: Alarms,
+  heard_at: MonotonicTime,           // When the latest line came that wasn't queued behind another.
+  behind_at: MonotonicTime? = none,  // When a patrol last found lines or replies outstanding.
+  activity: Activity = :waiting,
+  parting: Parting? = none,
+}
 
 pub type Headcount {
   capacity: Int,
@@ -41,10 +64,11 @@ pub type Headcount {
 
 pub fn Headcount.new(capacity: Int) -> Headcount { Headcount { capacity } }
 
-fn Headcount.enter(edit self) -> Presence {
+fn Headcount.enter(edit self, socket: net.ConnId, now: MonotonicTime) -> Presence {
   @last_ticket += 1
   alarms = Alarms { stop_reading: Notify.new(), stop_writing: Notify.new() }
-  @visits[@last_ticket] = Visit { alarms }
+  @visits[@last_ticket] = Visit { socket, alarms, heard_at: now }
+  if @is_full() { patrol_needed.wake_all() }
   Presence { ticket: @last_ticket, alarms }
 }
 
@@ -57,8 +81,19 @@ fn Headcount.leave(edit self, ticket: Int) {
 fn Headcount.is_full(self) -> Bool { @visits.size >= @capacity }
 
 fn Headcount.give_key(edit self, ticket: Int, key: KeyHash, now: MonotonicTime) {
-  oldest = @keys.give(ticket, key) else return
-  if edit @visits.get(oldest) is some(visit) { visit.dismiss(:key_overused, now) }
+  // A guest who was dismissed while their join was being saved is a player now, and stays.
+  @visit(ticket).parting = none
+  if @keys.give(ticket, key) is some(oldest) { @visit(oldest).dismiss(:key_overused, now) }
+}
+
+fn Headcount.visit(self, ticket: Int) -> edit Visit {
+  @visits.get(ticket) else panic("that connection has left")
+}
+
+fn Headcount.hear(edit self, ticket: Int, now: MonotonicTime) { @visit(ticket).heard_at = now }
+
+fn Headcount.set_activity(edit self, ticket: Int, activity: Activity) {
+  @visit(ticket).activity = activity
 }
 
 fn Visit.dismiss(edit self, reason: Dismissal, now: MonotonicTime) {
@@ -69,10 +104,28 @@ fn Visit.dismiss(edit self, reason: Dismissal, now: MonotonicTime) {
 
 fn Headcount.dismissal(self, ticket: Int) -> Dismissal? { @visits.get(ticket)?.parting?.reason }
 
-fn Headcount.needs_patrol(self) -> Bool { @visits.any((_, visit) => visit.parting is not none) }
+fn Headcount.needs_patrol(self) -> Bool {
+  @is_full() or @visits.any((_, visit) => visit.parting is not none)
+}
 
-fn Headcount.patrol(self, now: MonotonicTime) {
-  for _, visit in @visits {
+// Whether a guest has been silent too long, and has a backlog that shields them from the listener.
+fn Visit.is_overdue(self, now: MonotonicTime) -> Bool {
+  now - @heard_at >= guest_silence and @behind_at is some(time) and now - time < settling_time
+}
+
+// All the overdue guests go together, since several players may be waiting.
+fn Headcount.patrol(edit self, game: Season, now: MonotonicTime) {
+  is_full = @is_full()
+  for ticket, edit visit in @visits {
+    is_player = @keys.key_of(ticket) is some(key) and game.player_with(key) is not none
+    if is_full and not is_player and visit.activity is not :watching and visit.parting is none {
+      if visit.activity is :answering or Net.unacked_bytes(visit.socket) > 0 {
+        visit.behind_at = now
+      }
+
+      if visit.is_overdue(now) { visit.dismiss(:silent, now) }
+    }
+
     if visit.parting is some(parting) and now >= parting.deadline {
       visit.alarms.stop_writing.wake_all()
     }
@@ -82,7 +135,7 @@ fn Headcount.patrol(self, now: MonotonicTime) {
 // Returns when it's canceled.
 pub fn keep_patrolling() {
   while patrol_needed.wait_until(() => Crowd.needs_patrol()) {
-    Crowd.patrol(Clock.monotonic())
+    Crowd.patrol(database.state().season, Clock.monotonic())
     if tasks.sleep(patrol_interval) is not :woke { return }
   }
 }

@@ -37,3 +37,7 @@ pub fn Keyring.give(edit self, ticket: Int, key: KeyHash) -> Int? {
 }
 
 pub fn Keyring.release(edit self, ticket: Int) { @holds.retain(hold => hold.ticket != ticket) }
+
+pub fn Keyring.key_of(self, ticket: Int) -> KeyHash? {
+  @holds.first_where(hold => hold.ticket == ticket)?.key
+}

@@ -1481,3 +1481,37 @@ test "a guest who waits for each reply keeps their room on a full server" {
     }
   })
 }
+
+test "a guest whose queued join is being saved when their time is up gets their key, and stays" {
+  with_small_server(() => {
+    expect can_watch("watcher")
+    set_disk_fault(:slow(4s))
+    _ = send_unread("guest", "{"map\n".repeat(80)}join Ann\n")
+    wait(4s)
+    _ = listen("guest")
+    wait(5s)
+    expect listen("guest").contains("Welcome, Ann.")
+    expect send("guest", "undo A1") == nothing_due("A1")
+  })
+}
+
+test "last season's player gives way, even with a backlog from when they had a spring" {
+  with_small_server(() => {
+    _ = join("ann")
+    wait(370s)
+    _ = send_unread("ann", "map\n".repeat(200))
+    wait(10s)
+    expect send("bo", "join bo").starts_with("Welcome, bo.")
+    wait(4s)
+    expect is_answered("newcomer")
+  })
+}
+
+test "a full server leaves an idle guest alone until a newcomer needs the room" {
+  with_small_server(() => {
+    _ = join("ann")
+    _ = send("guest", "map\nscore")
+    wait(1m)
+    expect is_answered("guest")
+  })
+}

@@ -30,19 +30,14 @@ pub const options: listener.Options = listener.Options {
   files_per_connection: 0,
 }
 
-// The listener only evicts a client that it's waiting to read from. So a guest who leaves the
-// server waiting to write has to time out within the same 10 seconds, and the listener may add one
-// to this.
+// How long a guest who isn't watching may leave the server waiting to write.
 const guest_write_timeout = 9s
 
-// How long a guest may be silent on a full server. It's what the listener allows.
-const guest_silence = 5s
-
 const greeting = "The Overflowing Terraces. Type `help`, or `join NAME` to tend a spring."
+const silent_too_long = "you've been silent too long"
 
 type Session {
   presence: Presence,
-  heard_at: MonotonicTime,  // When the latest line came that wasn't queued behind another.
   key: KeyHash? = none,
   style: maps.Style = :plain,
   watched: Date? = none,  // The date of the latest map that was sent, while the client is watching.
@@ -54,7 +49,7 @@ type Session {
   claim @place is none or @watched is not none
 
 pub fn handle_connection(edit connection: listener.Connection) {
-  var session = Session { presence: Crowd.enter(), heard_at: Clock.monotonic() }
+  var session = Session { presence: Crowd.enter(connection.socket, Clock.monotonic()) }
   session.converse(edit connection) catch reason {
     session.finish(edit connection)
     fail reason
@@ -66,6 +61,7 @@ pub fn handle_connection(edit connection: listener.Connection) {
 // A connection that's dismissed finishes the command that it has begun, and begins no other.
 fn Session.converse(edit self, edit connection: listener.Connection) {
   @send(edit connection, greeting)
+  var is_queued = false
   while not @is_over and @dismissal() is none {
     // A client that falls behind skips to the latest map, so it needs no outbox.
     if @watched is some(date) and date != database.state().season.date() {
@@ -74,15 +70,23 @@ fn Session.converse(edit self, edit connection: listener.Connection) {
       continue
     }
 
-    is_queued = connection.buffered_size() > 0
+    @set_activity(if is_queued { :answering } else { :waiting })
     line = tasks.cancel_on_wake(@presence.alarms.stop_reading, () => @next_line(edit connection))
       else continue
     if @dismissal() is not none { return }
-    if not is_queued { @heard_at = Clock.monotonic() }
-    reply = @respond(edit connection, line) else continue
-    @has_had_reply = true
-    @send(edit connection, reply)
+    if not is_queued { Crowd.hear(@presence.ticket, Clock.monotonic()) }
+    if @respond(edit connection, line) is some(reply) {
+      @has_had_reply = true
+      @send(edit connection, reply)
+    }
+
+    // Most of a long backlog is still with the system, and not in the connection's buffer.
+    is_queued = connection.buffered().has('\n') or Net.peek(connection.socket) is :has_input
   }
+}
+
+fn Session.set_activity(self, activity: crowd.Activity) {
+  Crowd.set_activity(@presence.ticket, if @watched is none { activity } else { :watching })
 }
 
 // Sends the last replies while the connection still counts, since the listener would let a client
@@ -91,6 +95,7 @@ fn Session.finish(self, edit connection: listener.Connection) {
   dismissal = @dismissal() else return @flush(edit connection)
   why = match dismissal {
     :key_overused => "your key is in use on too many connections"
+    :silent => silent_too_long
   }
 
   @send(edit connection, "Sorry, {why}. Goodbye.")
@@ -127,19 +132,9 @@ fn Session.next_line(self, edit connection: listener.Connection) -> List<u8>? {
 
 fn Session.is_staying(self) -> Bool { @watched is not none or @player() is not none }
 
-// The listener can't evict a guest whose forecasts are being worked out, and a queue of those can
-// last for minutes after its sender has fallen silent.
-fn Session.give_way_if_silent(self, edit connection: listener.Connection) {
-  if @is_staying() or not Crowd.is_full() { return }
-  silence = Clock.monotonic() - @heard_at
-  if silence >= guest_silence { fail listener.EndReason.idle }
-
-  // If the replies aren't being read, the time that they took counts toward the same 10 seconds.
-  connection.write_timeout = guest_write_timeout - silence
-}
-
 // Every message ends with an empty line, so that a client can tell where it stops.
 fn Session.send(self, edit connection: listener.Connection, message: Str) {
+  @set_activity(:answering)
   tasks.cancel_on_wake(@presence.alarms.stop_writing, () => connection.send("{message}\n\n"))
 }
 
@@ -182,7 +177,6 @@ fn Session.run(edit self, edit connection: listener.Connection, command: Command
     :do(moves) => make_moves(@key else fail Refusal.not_playing, moves)
     :undo(spot) => undo_move(@key else fail Refusal.not_playing, spot)
     :forecast(days, moves) => {
-      @give_way_if_silent(edit connection)
       @flush(edit connection)  // so that the replies to earlier lines don't wait for this one
       @look_ahead(days, moves)
     }
@@ -312,7 +306,7 @@ pub fn send_goodbye(socket: net.Conn, reason: listener.EndReason) {
   why = match reason {
     :full => "the server is full"
     :draining => "the server is stopping"
-    :idle => "you've been silent too long"
+    :idle => silent_too_long
     :too_long => "that line is too long"
     :stopped(_) | :closed | :aborted => return
   }
