@@ -1425,13 +1425,14 @@ test "when seven connections resume at once, all are welcomed and four stay" {
   })
 }
 
-// A guest sends a backlog in one write. Then they only read, this much every tenth of a second, for
-// 20 seconds. Returns what they read.
-fn send_and_read_slowly(backlog: Str, pace: Size) -> Text {
+// A guest sends a backlog in one write. Then they read this much every tenth of a second, for 20
+// seconds, and send `later` after 8. Returns what they read.
+fn send_and_read_slowly(backlog: Str, pace: Size, later: Str = "") -> Text {
   :ok(guest) = Net.connect("127.0.0.1", scenarios.port) else panic("the server isn't listening")
   _ = Net.write(guest, backlog)
   var heard = List<u8>()
-  for _ in 0..200 {
+  for tenth in 0..200 {
+    if tenth == 80 { _ = Net.write(guest, later) }
     _ = Net.read_some(guest, edit heard, pace)
     _ = tasks.sleep(100ms)
   }
@@ -1513,5 +1514,13 @@ test "a full server leaves an idle guest alone until a newcomer needs the room" 
     _ = send("guest", "map\nscore")
     wait(1m)
     expect is_answered("guest")
+  })
+}
+
+test "a watcher who reads more slowly than the days pass is still answered" {
+  scenarios.run(main, settings: ["--listen", "127.0.0.1:8090", "--day", "100ms"], () => {
+    _ = join("ann")
+    heard = send_and_read_slowly("color on\nwatch on\n", 2000, later: "quit\n")
+    expect heard.ends_with("Goodbye.\n\n")
   })
 }

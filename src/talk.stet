@@ -67,7 +67,7 @@ fn Session.converse(edit self, edit connection: listener.Connection) {
     if @watched is some(date) and date != database.state().season.date() {
       map = @watch() catch reason { @refuse(reason) }
       @send(edit connection, map)
-      continue
+      if @dismissal() is not none { return }
     }
 
     @set_activity(if is_queued { :answering } else { :waiting })
