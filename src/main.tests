@@ -1524,3 +1524,12 @@ test "a watcher who reads more slowly than the days pass is still answered" {
     expect heard.ends_with("Goodbye.\n\n")
   })
 }
+
+// The system reports a client's reading in large steps, so a slow reader seems to stall like this.
+test "a server with room answers every line, even if the guest's reading stalls" {
+  with_server(() => {
+    early = send_unread("guest", "map\n".repeat(200))
+    wait(each(5s, 15s, 55s))
+    expect (early + listen("guest")).count(maps.legend) == 200
+  })
+}
