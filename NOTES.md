@@ -12,7 +12,7 @@ SPEC.md is a short brief, and the owner has settled these.
 - **Anyone may join, even several times,** until the six springs are taken. A spring that's left untended isn't freed until the next season.
 - **A dried puddle leaves its color for that day.** Colors mix before evaporation, so a puddle's last litre tints a stream that reaches it, and can outweigh a trickle.
 - **A restart begins the day again.** So a server that restarts more often than `--day` never reaches a dawn.
-- **A guest who reads nothing may be dropped after 9 seconds,** with no goodbye and even when there's room, if they aren't watching and have asked for more than the network's buffers hold.
+- **A guest who reads nothing may be dropped after 9 seconds,** with no goodbye and even when there's room, if they aren't watching and have asked for more than the network's buffers hold. A slow reader can look the same, and has to be answered, so a server with room waits a minute.
 - **A guest who hasn't finished a first line may give way in under 5 seconds,** when a full server has more than three such new connections.
 - **A full server may cut short a guest who has kept it answering for 5 seconds without a pause,** if they aren't watching, since queued lines may look like new ones.
 - **A stream that crosses a spillway colors the pool.**
@@ -85,4 +85,4 @@ SPEC.md is a short brief, and the owner has settled these.
 - On a full server, a guest who isn't watching gives way to a newcomer after 10 silent seconds, and may after 5. They're told that they've been silent too long, or, if they haven't finished a line, that the server is full. Taking over 5 seconds to finish a line counts as silence.
 - Reading isn't talking, and nor is a line that arrives before the one ahead of it has been answered. After 5 silent seconds, a full server sends away every guest who isn't watching and has had lines or replies outstanding in the last 3. It doesn't wait for a newcomer. They're told that they've been silent too long, and their other lines go unanswered. One whose `join` is being saved stays if it succeeds.
 - A connection that's sent away for its backlog or its key has a second and a half to catch up in reading, or it may miss the goodbye.
-- A guest who isn't watching is disconnected after 30 silent minutes, and a player becomes a guest when the next season opens. Anyone is disconnected who takes over a minute between the start of a line and its end. A watcher who falls behind skips to the latest map, and any client that reads nothing of what it's sent for a minute is dropped, or for 9 seconds if it's a guest who isn't watching. That time only starts once the network's buffers are full.
+- A guest who isn't watching is disconnected after 30 silent minutes, and a player becomes a guest when the next season opens. Anyone is disconnected who takes over a minute between the start of a line and its end. A watcher who falls behind skips to the latest map, and any client that reads nothing of what it's sent for a minute is dropped. That time only starts once the network's buffers are full, and the system reports reading in large steps, so a few KB a second may look like nothing.

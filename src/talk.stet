@@ -30,9 +30,6 @@ pub const options: listener.Options = listener.Options {
   files_per_connection: 0,
 }
 
-// How long a guest who isn't watching may leave the server waiting to write.
-const guest_write_timeout = 9s
-
 const greeting = "The Overflowing Terraces. Type `help`, or `join NAME` to tend a spring."
 const silent_too_long = "you've been silent too long"
 
@@ -116,7 +113,6 @@ fn Session.next_line(self, edit connection: listener.Connection) -> List<u8>? {
   is_staying = @is_staying()
   connection.idle_timeout = if is_staying { forever } else { options.idle_timeout }
   connection.evict_when_full = if is_staying { :never } else { :any_idle }
-  connection.write_timeout = if is_staying { options.write_timeout } else { guest_write_timeout }
   connection.mark_idle()  // A shutdown doesn't wait for a connection that is between requests.
 
   if not is_staying { return connection.read_line(max_line_size) }
