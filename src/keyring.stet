@@ -36,7 +36,13 @@ pub fn Keyring.give(edit self, ticket: Int, key: KeyHash) -> Int? {
   @holds.remove(oldest).ticket
 }
 
-pub fn Keyring.release(edit self, ticket: Int) { @holds.retain(hold => hold.ticket != ticket) }
+pub fn Keyring.release(edit self, ticket: Int) {
+  claim every hold: Hold {
+    @holds.has(hold) == ((old @holds).has(hold) and hold.ticket != ticket)
+  }
+
+  @holds.retain(hold => hold.ticket != ticket)
+}
 
 pub fn Keyring.key_of(self, ticket: Int) -> KeyHash? {
   @holds.first_where(hold => hold.ticket == ticket)?.key
