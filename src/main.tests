@@ -1258,7 +1258,8 @@ test "however and whenever a season opens, its first dawns are a day and two day
       :first_season => {}
       :next_season => {
         _ = join("Cy")
-        wait(5s * 375 + 100ms, jumps: 400)
+        wait(5s * 370, jumps: 400)
+        while not send("Cy", "score").starts_with("Season 2") { wait(100ms) }
       }
       :after_restart => {
         scenarios.kill()
