@@ -3,33 +3,30 @@ import tasks
 import server/scenarios {
   checkpoint, power_loss, send_sigterm, set_disk_fault, start, wait, write_bytes,
 }
-import ./grid
 import ./maps
+import ./scenes/helpers {
+  bad_spot, can_resume, can_watch, drawing_in, effort_of, ending_of, is_answered, is_map, join,
+  key_in, listen, moves_due, no_place, no_spring, nothing_due, other_words, score_of, season_over,
+  send, send_and_read_slowly, send_unread, twigs, wait_for_day, with_ann_and_bo,
+}
 
 with scenarios
 
-fn with_server(scenario: fn()) {
-  scenarios.run(main, settings: ["--listen", "127.0.0.1:8090", "--day", "1m"], scenario)
+pub fn with_server(day: Duration = 1m, files: [(Str, [u8])] = [], scenario: fn()) {
+  scenarios.run(main, settings: flags(day), files: files, scenario)
 }
 
-// Sends a line on the named connection, which stays open. Returns what arrives, apart from the
-// greeting and the final empty line.
-fn send(connection: Str, line: Str) -> Text {
-  received = write_bytes(connection, "{line}\n", 5s).bytes().utf8_lossy()
-  if received.starts_with("The Overflowing Terraces.") {
-    reply = received.cut_text("\n\n").1 else ""
-    return if reply == "" { send(connection, "") } else { reply.trim_end() }
-  }
-
-  received.trim_end()
+// Runs a server that has room for just a few connections, and whose days take a second.
+pub fn with_small_server(room: Int = 2, scenario: fn()) {
+  scenarios.run(() => small_main(room), settings: flags(1s), scenario)
 }
 
-fn key_in(welcome: Str) -> Text {
-  welcome.cut_text("resume ").1 else panic("no key in {welcome}")
+fn small_main(room: Int) -> u8 {
+  run(listener.Options { ..talk.options, max_connections: room }) catch _ { return 1 }
+  0
 }
 
-// Joins on a connection that's named after the player, and returns the key.
-fn join(name: Str) -> Text { key_in(send(name, "join {name}")) }
+fn flags(day: Duration) -> List<Text> { ["--listen", "127.0.0.1:8090", "--day", "{day}"] }
 
 test "a player joins, and comes back with the key after a power failure" {
   with_server(() => {
@@ -192,7 +189,7 @@ test "when two players work one spot at once, only one does and only one pays" {
 
 // This runs many times, each with a different crash, power loss or disk fault.
 test "whatever fails, a move is planned exactly if it's paid for, and a confirmed one is kept" {
-  scenarios.run(main, settings: ["--listen", "127.0.0.1:8090", "--day", "24h"], () => {
+  with_server(day: 24h, () => {
     _ = join("ann")
     reply = simulate(() => send("ann", "twig a1"))
 
@@ -225,7 +222,7 @@ test "each player's twig is laid in their own name" {
 }
 
 test "after a season, every spring is free and old keys open nothing" {
-  scenarios.run(main, settings: ["--listen", "127.0.0.1:8090", "--day", "1s"], () => {
+  with_server(day: 1s, () => {
     key = join("ann")
     wait(362s)
     expect send("ann", "score").starts_with("Season 1 is over. The winner is ann, with ")
@@ -275,7 +272,7 @@ test "a silent guest is sent away, but not a player or a watcher" {
 }
 
 test "a silent player is sent away as a guest is, once their season is gone" {
-  scenarios.run(main, settings: ["--listen", "127.0.0.1:8090", "--day", "10s"], () => {
+  with_server(day: 10s, () => {
     _ = join("ann")
     while not send("guest", "score").starts_with("Season 2") { wait(1m) }
     wait(31m)
@@ -284,7 +281,7 @@ test "a silent player is sent away as a guest is, once their season is gone" {
 }
 
 test "however a client came to be there, it stays just while it has a spring or is watching" {
-  scenarios.run(main, settings: ["--listen", "127.0.0.1:8090", "--day", "10s"], () => {
+  with_server(day: 10s, () => {
     key = join("ann")
     var stays = List<(Text, Bool, Bool)>()
     for login in ["help", "join bo", "resume {key}"] {
@@ -398,19 +395,6 @@ test "a connection that resumes another key spends only that player's effort" {
   })
 }
 
-const no_place = "Sorry, too many people are watching. You can still use `map`."
-
-// Sends `watch on`, and returns whether that got the map. The only other answer is the refusal.
-fn can_watch(client: Str) -> Bool {
-  reply = send(client, "watch on")
-  expect reply == no_place or is_map(reply)
-  reply != no_place
-}
-
-fn is_map(message: Str) -> Bool {
-  message.starts_with("Season ") and message.ends_with(maps.legend)
-}
-
 // Returns the names of their connections.
 fn add_watchers(count: Size) -> List<Text> {
   watchers = List.filled_by(count, i => "watcher-{i}")
@@ -450,13 +434,8 @@ test "when five guests ask for the last place at once, one gets it" {
   })
 }
 
-// Returns what has arrived on a connection, without sending anything.
-fn listen(connection: Str) -> Text {
-  write_bytes(connection, "", 1ms).bytes().utf8_lossy().trim_end()
-}
-
 test "when a season opens, a player who was watching needs a place, or is refused once" {
-  scenarios.run(main, settings: ["--listen", "127.0.0.1:8090", "--day", "10s"], () => {
+  with_server(day: 10s, () => {
     names: List<Text> = ["Ann", "Bo"]
     for name in names {
       _ = join(name)
@@ -498,7 +477,7 @@ data Visit { is_player: Bool = false, is_watching: Bool = false }
 fn is_watching_guest(visit: Visit) -> Bool { visit.is_watching and not visit.is_player }
 
 test "whatever visitors do, a guest can watch just while fewer than 32 do" (actions: Actions) {
-  scenarios.run(main, settings: ["--listen", "127.0.0.1:8090", "--day", "10m"], () => {
+  with_server(day: 10m, () => {
     key = join("ann")
 
     // The first two visitors begin with the last two places.
@@ -540,7 +519,7 @@ test "whatever visitors do, a guest can watch just while fewer than 32 do" (acti
 }
 
 test "a place is freed when its watcher is dropped for not reading, or for half a line" {
-  scenarios.run(main, settings: ["--listen", "127.0.0.1:8090", "--day", "1s"], () => {
+  with_server(day: 1s, () => {
     watchers = add_watchers(32)
     if each(true, false) {
       _ = join("ann")  // Days begin to pass, and nobody reads their maps.
@@ -555,17 +534,6 @@ test "a place is freed when its watcher is dropped for not reading, or for half 
 }
 
 const server_full = "Sorry, the server is full. Goodbye."
-
-// Runs a server that has room for just a few connections.
-fn with_small_server(room: Int = 2, scenario: fn()) {
-  settings = ["--listen", "127.0.0.1:8090", "--day", "1s"]
-  scenarios.run(() => small_main(room), settings: settings, scenario)
-}
-
-fn small_main(room: Int) -> u8 {
-  run(listener.Options { ..talk.options, max_connections: room }) catch _ { return 1 }
-  0
-}
 
 // Returns whether a newcomer gets in, and checks that just then `client` was told why it's out.
 fn gives_way(client: Str) -> Bool {
@@ -614,47 +582,11 @@ test "a silent client that doesn't read its replies keeps its room only as a pla
     _ = join("ann")
     first_line = each("help", "join bo", "watch on")
     _ = send("client", first_line)
-    _ = scenarios.write_bytes_until("client", "map\n".repeat(200), 0s, _ => true)
+    _ = send_unread("client", "map\n".repeat(200))
     wait(10s)
     expect (send("newcomer", "help") == server_full) == (first_line != "help")
   })
 }
-
-// Returns the moves that the map shows as due, by row and then column, like "t K4, c M5".
-fn moves_due() -> Text {
-  rows = send("guest", "map").lines()[2..].map(row => row.pad_end(78))
-  var due = List<Text>()
-  for spot in 0..500 {
-    mark = Char(rows[spot / 25][5 + 3 * (spot % 25)])
-    if mark is 't' | 'c' { due.push("{mark} {grid.name(spot)}") }
-  }
-
-  due.join(", ")
-}
-
-// Returns a player's spots and effort.
-fn score_of(name: Str) -> (Int, Int) {
-  score = send("guest", "score")
-  line = score.lines().first_where(each => each.contains(" {name} ")) else panic("no {name}")
-  numbers = line.words().filter_map(word => word.to_int())
-  (numbers[0], numbers[1])
-}
-
-fn effort_of(name: Str) -> Int { score_of(name).1 }
-
-fn with_ann_and_bo(scenario: fn()) {
-  with_server(() => {
-    for name in ["Ann", "Bo"] { _ = join(name) }
-    scenario()
-  })
-}
-
-const no_spring = "Sorry, you have no spring. Use `join NAME` or `resume KEY`."
-const other_words = "Sorry, that command takes other words. Try `help`."
-const bad_spot = "Sorry, a spot is a column and a row, from A1 to Y20."
-
-// Returns twigs from A1 down.
-fn twigs(count: Size) -> Text { List.filled_by(count, i => "twig A{i + 1}").join(" ") }
 
 test "a plan's moves are confirmed in order, and made at one dawn" {
   with_ann_and_bo(() => {
@@ -707,7 +639,7 @@ test "when two plans want one spot at once, one is made whole and the other not 
 }
 
 test "whatever fails, a plan is made and paid for whole or not at all" {
-  scenarios.run(main, settings: ["--listen", "127.0.0.1:8090", "--day", "24h"], () => {
+  with_server(day: 24h, () => {
     _ = join("Ann")
     reply = simulate(() => send("Ann", "do twig A1 chip K4 twig Y20"))
 
@@ -733,12 +665,6 @@ test "a plan that meets a dawn is all made at one dawn" {
     }
   })
 }
-
-// Returns the drawing and its legend, from a map or a forecast.
-fn drawing_in(message: Str) -> Text { message.lines()[1..25].join("\n") }
-
-// Returns what follows the legend.
-fn ending_of(forecast: Str) -> Text { forecast.lines()[25..].join("\n") }
 
 test "a guest's forecast comes true, in their own style" {
   with_ann_and_bo(() => {
@@ -780,19 +706,17 @@ test "a forecast gets the first refusal that applies" {
 }
 
 test "a forecast stops at the last day, and after that there's nothing to try or do" {
-  scenarios.run(main, settings: ["--listen", "127.0.0.1:8090", "--day", "1s"], () => {
-    for name in ["Ann", "Bo"] { _ = join(name) }
+  with_ann_and_bo(day: 1s, () => {
     wait(345s)
-    while not send("Ann", "score").starts_with("Season 1, day 350 of") { wait(100ms) }
+    wait_for_day(350, poll: 100ms)
     forecast = send("Ann", "try 60")
     expect forecast.starts_with("Forecast for day 360 of 360, if nothing else is done.\n")
     expect ending_of(forecast) == "  R rust Ann: 243 now, 248 then\n  J jade Bo: 232 now, 228 then"
 
     wait(11s)
     expect drawing_in(send("Ann", "map")) == drawing_in(forecast)
-    over = "Sorry, this season is over. `score` says when the next one opens."
     for line in ["try 1", "try 1 twig K4 twig K4", "do twig K4"] {
-      expect send("Ann", line) == over
+      expect send("Ann", line) == season_over
     }
 
     for line in ["try 1 twig K4", "do twig K4"] { expect send("guest", line) == no_spring }
@@ -837,7 +761,7 @@ test "a plan that's tried and then done comes true, even after a crash" {
     wait(each(0m, 10m))
     scenarios.kill()
     start([])
-    while not send("guest", "score").starts_with("Season 1, day 20 of") { wait(30s) }
+    wait_for_day(20)
     expect drawing_in(send("guest", "map")) == drawing_in(forecast)
     expect score_of("Ann").0 == 13 and score_of("Bo").0 == 7
   })
@@ -919,20 +843,14 @@ test "a queue of forecasts is cut short only for a silent guest on a full server
     wait(20s)
 
     // Work takes no time here, so the queue is held up by not reading the replies.
-    early = scenarios.write_bytes_until("client", "try 1\n".repeat(100), 0s, _ => true)
+    early = send_unread("client", "try 1\n".repeat(100))
     silence = each(3s, 6s)
     wait(silence)
-    heard = early.bytes().utf8_lossy() + listen("client")
+    heard = early + listen("client")
     is_cut_short = is_full and first_line == "help" and silence == 6s
     expect (heard.count("Forecast") < 100) == is_cut_short
     expect heard.ends_with("Sorry, you've been silent too long. Goodbye.") == is_cut_short
   })
-}
-
-fn nothing_due(spot: Str) -> Text { "Sorry, you have no move due at {spot}." }
-
-fn wait_for_day(day: Size) {
-  while not send("guest", "score").starts_with("Season 1, day {day} of") { wait(30s) }
 }
 
 test "a mistyped move is taken back once, and never made" {
@@ -1001,15 +919,13 @@ test "single moves are taken back one at a time, even to a full ten effort" {
 }
 
 test "an undo gets the first refusal that applies" {
-  scenarios.run(main, settings: ["--listen", "127.0.0.1:8090", "--day", "1s"], () => {
-    for name in ["Ann", "Bo"] { _ = join(name) }
+  with_ann_and_bo(day: 1s, () => {
     for line in ["undo", "undo K4 K5", "undo Z9 K4"] { expect send("Ann", line) == other_words }
     expect send("guest", "undo Z9") == bad_spot
     expect send("guest", "undo K4") == no_spring
 
     wait(362s)
-    expect send("Ann", "undo K4")
-      == "Sorry, this season is over. `score` says when the next one opens."
+    expect send("Ann", "undo K4") == season_over
     expect send("Ann", "undo Z9") == bad_spot
     expect send("guest", "undo K4") == no_spring
 
@@ -1161,8 +1077,7 @@ test "a plan is still whole after a crash, and taking it back leaves another pla
 const old_journal: [u8] = embed "../test/saves/single-moves.journal"
 
 test "the moves that are due in an older save count as single" {
-  settings = ["--listen", "127.0.0.1:8090", "--day", "1m"]
-  scenarios.run(main, settings: settings, files: [("data/state.1", old_journal)], () => {
+  with_server(files: [("data/state.1", old_journal)], () => {
     _ = send("Ann", "resume cac9922ea4fd7be6bcc89ea3aaba5f4f")
     expect send("Ann", "undo O5") == "You won't lay a twig at O5. You have 3 effort left."
     _ = send("Ann", "do chip A1")
@@ -1227,7 +1142,7 @@ test "whatever fails, a plan is all made or all refunded, and a confirmed undo i
 }
 
 test "the first dawn comes a whole day after the first join, and a later join doesn't move it" {
-  scenarios.run(main, settings: ["--listen", "127.0.0.1:8090", "--day", "5s"], () => {
+  with_server(day: 5s, () => {
     wait(4700ms)
     joined_at = checkpoint().at
     _ = join("Ann")
@@ -1253,7 +1168,7 @@ test "however and whenever a season opens, its first dawns are a day and two day
   before_second_join: Tenths,
 ) {
   set_time_limit(120s)
-  scenarios.run(main, settings: ["--listen", "127.0.0.1:8090", "--day", "5s"], () => {
+  with_server(day: 5s, () => {
     match opening {
       :first_season => {}
       :next_season => {
@@ -1286,7 +1201,7 @@ test "however and whenever a season opens, its first dawns are a day and two day
 }
 
 test "a season whose opening was hard to save still has a whole day 0" {
-  scenarios.run(main, settings: ["--listen", "127.0.0.1:8090", "--day", "1m"], () => {
+  with_server(() => {
     _ = join("Cy")
     wait(1m * 374 + 30s, jumps: 400)
     set_disk_fault(each(:full, :error, :slow(70s)))
@@ -1307,10 +1222,6 @@ fn is_displaced(client: Str) -> Bool {
   last.is_closed() and last.bytes().utf8_lossy() == "{key_overused}\n\n"
 }
 
-fn can_resume(client: Str, key: Str) -> Bool { send(client, "resume {key}").starts_with("Welcome") }
-
-fn is_answered(client: Str) -> Bool { send(client, "water").starts_with("The springs") }
-
 test "a key's fifth connection ends its oldest" {
   with_server(() => {
     key = join("Ann")
@@ -1325,11 +1236,6 @@ test "a key's fifth connection ends its oldest" {
     expect can_resume("sixth", key)
     for client in ["Bo", "second", "fourth", "fifth", "sixth"] { expect is_answered(client) }
   })
-}
-
-// Sends bytes, and doesn't wait for any reply. Returns what has arrived already.
-fn send_unread(client: Str, bytes: Str) -> Text {
-  scenarios.write_bytes_until(client, bytes, 0s, _ => true).bytes().utf8_lossy()
 }
 
 test "whatever a rival's silent connections last sent, they leave room for me" {
@@ -1426,21 +1332,6 @@ test "when seven connections resume at once, all are welcomed and four stay" {
   })
 }
 
-// A guest sends a backlog in one write. Then they read this much every tenth of a second, for 20
-// seconds, and send `later` after 8. Returns what they read.
-fn send_and_read_slowly(backlog: Str, pace: Size, later: Str = "") -> Text {
-  :ok(guest) = Net.connect("127.0.0.1", scenarios.port) else panic("the server isn't listening")
-  _ = Net.write(guest, backlog)
-  var heard = List<u8>()
-  for tenth in 0..200 {
-    if tenth == 80 { _ = Net.write(guest, later) }
-    _ = Net.read_some(guest, edit heard, pace)
-    _ = tasks.sleep(100ms)
-  }
-
-  heard.utf8_lossy()
-}
-
 test "whatever silent guests have queued, and however they read, they give way in 10 seconds" {
   set_time_limit(120s)
   with_small_server(room: 3, () => {
@@ -1519,7 +1410,7 @@ test "a full server leaves an idle guest alone until a newcomer needs the room" 
 }
 
 test "a watcher who reads more slowly than the days pass is still answered" {
-  scenarios.run(main, settings: ["--listen", "127.0.0.1:8090", "--day", "100ms"], () => {
+  with_server(day: 100ms, () => {
     _ = join("ann")
     heard = send_and_read_slowly("color on\nwatch on\n", 2000, later: "quit\n")
     expect heard.ends_with("Goodbye.\n\n")
