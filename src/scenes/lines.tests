@@ -1,0 +1,48 @@
+// Lines that are mistyped, too long or not commands at all.
+import server/scenarios { write_bytes }
+import ../main { with_server }
+import ./helpers { send }
+
+with scenarios
+
+test "a wrong key, a stranger's first line or a long line closes the connection" {
+  with_server(() => {
+    first_line = each("resume 00", "EHLO there", "x".repeat(300))
+    _ = write_bytes("stranger", "", 1s)
+    reply = write_bytes("stranger", "{first_line}\njoin ann\n", 1s)
+    expect reply.bytes().ends_with("Goodbye.\n\n") and reply.is_closed()
+    expect send("ann", "join ann").starts_with("Welcome, ann.")
+  })
+}
+
+test "a later slip is forgiven" {
+  with_server(() => {
+    expect send("ann", "HELP\r").contains("join NAME")
+    expect send("ann", "jion ann") == "Sorry, that isn't a command. Try `help`."
+    expect send("ann", "join") == "Sorry, that command takes other words. Try `help`."
+    expect send("ann", "join a\u{1b}[2J") == "Sorry, a name is 1 to 16 letters or digits."
+    expect send("ann", "quit") == "Goodbye."
+  })
+}
+
+test "a newcomer who gets their name wrong and then mistypes isn't sent away" {
+  with_server(() => {
+    expect send("ann", "join Ann Lee") == "Sorry, that command takes other words. Try `help`."
+    expect send("ann", "jion ann") == "Sorry, that isn't a command. Try `help`."
+  })
+}
+
+test "whatever command a client begins with, and however it's answered, a slip is forgiven" {
+  with_server(() => {
+    for verb in [
+      "help", "join", "twig", "chip", "do", "undo", "try", "map", "look", "core", "score", "watch",
+      "color",
+    ] {
+      for at, words in ["", "a1", "z99", "off", "?", "a1 a2"] {
+        client = "{verb}-{at}"
+        _ = send(client, "{verb} {words}")
+        expect send(client, "hlep") == "Sorry, that isn't a command. Try `help`."
+      }
+    }
+  })
+}
