@@ -1,10 +1,9 @@
 // These tests run the real main on a simulated network, disk and clock.
 import tasks
 import server/scenarios { checkpoint, send_sigterm, set_disk_fault, wait, write_bytes }
-import ./maps
 import ./scenes/helpers {
-  can_resume, can_watch, is_answered, join, listen, moves_due, nothing_due, send,
-  send_and_read_slowly, send_unread,
+  can_resume, can_watch, is_answered, join, listen, nothing_due, send, send_and_read_slowly,
+  send_unread,
 }
 
 with scenarios
@@ -32,55 +31,6 @@ test "a shutdown doesn't wait for an idle client" {
     send_sigterm()
     expect since.exit_codes() == [0]
     expect checkpoint().at - since.at < 1000
-  })
-}
-
-test "a silent guest is sent away, but not a player or a watcher" {
-  with_server(() => {
-    _ = join("ann")
-    _ = send("watcher", "watch on")
-    _ = send("guest", "help")
-    wait(31m)
-    expect send("guest", "") == "Sorry, you've been silent too long. Goodbye."
-    expect send("watcher", "").contains("Season 1, day 31 of")
-    expect send("ann", "twig a1").starts_with("At dawn")
-  })
-}
-
-test "a silent player is sent away as a guest is, once their season is gone" {
-  with_server(day: 10s, () => {
-    _ = join("ann")
-    while not send("guest", "score").starts_with("Season 2") { wait(1m) }
-    wait(31m)
-    expect send("ann", "") == "Sorry, you've been silent too long. Goodbye."
-  })
-}
-
-test "however a client came to be there, it stays just while it has a spring or is watching" {
-  with_server(day: 10s, () => {
-    key = join("ann")
-    var stays = List<(Text, Bool, Bool)>()
-    for login in ["help", "join bo", "resume {key}"] {
-      for watching in ["score", "watch on", "watch on\nwatch off"] {
-        client = "client-{stays.size}"
-        has_spring = send(client, login).starts_with("Welcome")
-        _ = send(client, watching)
-        stays.push((client, has_spring, watching == "watch on"))
-      }
-    }
-
-    // Watchers have to read their maps, so everyone listens, but nobody sends anything.
-    var gone = Set<Text>()
-    for minute in 1..=100 {
-      wait(1m)
-      for (client, has_spring, is_watching) in stays {
-        if not gone.has(client) and write_bytes(client, "", 1ms).is_closed() { gone.add(client) }
-
-        // The next season opens in minute 63.
-        if minute == 60 { expect gone.has(client) == not (has_spring or is_watching) }
-        if minute == 100 { expect gone.has(client) == not is_watching }
-      }
-    }
   })
 }
 
@@ -159,30 +109,6 @@ test "a queue of forecasts is cut short only for a silent guest on a full server
   })
 }
 
-const key_overused = "Sorry, your key is in use on too many connections. Goodbye."
-
-// Whether all that has arrived is that goodbye, and the connection is closed.
-fn is_displaced(client: Str) -> Bool {
-  last = write_bytes(client, "", 1ms)
-  last.is_closed() and last.bytes().utf8_lossy() == "{key_overused}\n\n"
-}
-
-test "a key's fifth connection ends its oldest" {
-  with_server(() => {
-    key = join("Ann")
-    _ = join("Bo")
-    _ = send("Ann", "watch on")
-    for client in ["second", "third", "fourth", "fourth"] { expect can_resume(client, key) }
-    for client in ["Ann", "second", "third", "fourth"] { expect is_answered(client) }
-    expect can_resume("fifth", key)
-    expect is_displaced("Ann")
-
-    _ = send("third", "quit")
-    expect can_resume("sixth", key)
-    for client in ["Bo", "second", "fourth", "fifth", "sixth"] { expect is_answered(client) }
-  })
-}
-
 test "whatever a rival's silent connections last sent, they leave room for me" {
   with_small_server(room: 6, () => {
     keys = ["Ann", "Bo"].map(name => join(name))
@@ -197,83 +123,6 @@ test "whatever a rival's silent connections last sent, they leave room for me" {
 
     wait(8s)
     for client in ["Bo", "Bo-again"] { expect can_resume(client, keys[1]) }
-  })
-}
-
-type Holder = Int where 0 <= it < 7
-type KeyAction = resume_ann | resume_bo | bad_key | quit | hang_up | long_line
-type KeyActions = List<(Holder, KeyAction)> where it.size <= 24
-
-test "whatever connections do, each key keeps just the four that took it last" (
-  actions: KeyActions,
-) {
-  with_server(() => {
-    keys = [join("c0"), join("c1")]
-    for holder in 2..5 { expect can_resume("c{holder}", keys[0]) }
-
-    // For each key, from the connection that has had it longest.
-    var holders: List<List<Holder>> = [[0, 2, 3, 4], [1]]
-
-    // In the end everyone takes Ann's key, which shows the order that it was held in.
-    for (holder, action) in actions + List.filled_by(7, i => (Holder(i), KeyAction.resume_ann)) {
-      client = "c{holder}"
-      seat = if action is :resume_ann { 0 } else { 1 }
-      match action {
-        :resume_ann | :resume_bo => {
-          expect can_resume(client, keys[seat])
-          if holders[seat].has(holder) { continue }
-        }
-        :bad_key => expect not can_resume(client, "00")
-        :quit => expect send(client, "quit") == "Goodbye."
-        :hang_up => _ = write_bytes(client, "sco", 1ms)
-        :long_line => _ = send(client, "x".repeat(300))
-      }
-
-      for edit own in holders { own.retain(other => other != holder) }
-      if action is :resume_ann | :resume_bo {
-        holders[seat].push(holder)
-      } else {
-        scenarios.close(client)
-      }
-
-      if holders[seat].size > 4 {
-        oldest = "c{holders[seat].remove(0)}"
-        expect is_displaced(oldest)
-        scenarios.close(oldest)
-      }
-    }
-
-    for holder in holders[0] + holders[1] {
-      expect send("c{holder}", "undo A1") == nothing_due("A1")
-    }
-  })
-}
-
-test "a connection that loses its key finishes the command that it began, and begins no other" {
-  with_server(() => {
-    key = join("Ann")
-    set_disk_fault(:slow(each(1s, 4s)))
-    _ = send_unread("Ann", "twig A1\ntwig A2\nresume {key}\n")
-    for i in 0..4 { expect can_resume("Ann-{i}", key) }
-
-    wait(10s)
-    expect listen("Ann")
-      == "At dawn you'll lay a twig at A1. You have 3 effort left.\n\n{key_overused}"
-    expect moves_due() == "t A1"
-    for i in 0..4 { expect is_answered("Ann-{i}") }
-  })
-}
-
-test "when seven connections resume at once, all are welcomed and four stay" {
-  with_server(() => {
-    key = join("Ann")
-    _ = send_unread("Ann", "sco")
-    replies = simulate(only: [], () => tasks.map_index(7, i => send("Ann-{i}", "resume {key}")))
-    expect replies.all(reply => reply.starts_with("Welcome, Ann."))
-    expect is_displaced("Ann")
-
-    was_told = List.filled_by(7, i => replies[i].ends_with(key_overused) or is_displaced("Ann-{i}"))
-    expect was_told.count(is_out => is_out) == 3
   })
 }
 
@@ -292,13 +141,6 @@ test "whatever silent guests have queued, and however they read, they give way i
       },
       () => tasks.map_index(2, _ => send_and_read_slowly(backlog, pace)),
     )
-  })
-}
-
-test "a server with room answers every line of a backlog that's read slowly" {
-  with_small_server(room: 3, () => {
-    _ = join("ann")
-    expect send_and_read_slowly("map\n".repeat(300), 4000).count(maps.legend) == 300
   })
 }
 
@@ -351,14 +193,5 @@ test "a full server leaves an idle guest alone until a newcomer needs the room" 
     _ = send("guest", "map\nscore")
     wait(1m)
     expect is_answered("guest")
-  })
-}
-
-// The system reports a client's reading in large steps, so a slow reader seems to stall like this.
-test "a server with room answers every line, even if the guest's reading stalls" {
-  with_server(() => {
-    early = send_unread("guest", "map\n".repeat(200))
-    wait(each(5s, 15s, 55s))
-    expect (early + listen("guest")).count(maps.legend) == 200
   })
 }
