@@ -5,7 +5,7 @@ import ../main { with_server }
 import ../maps
 import ./helpers {
   bad_spot, drawing_in, effort_of, ending_of, join, moves_due, no_spring, nothing_due, other_words,
-  score_of, season_over, send, twigs, wait_for_day, with_ann_and_bo,
+  score_of, season_over, send, wait_for_day, with_ann_and_bo,
 }
 
 with scenarios
@@ -120,37 +120,49 @@ test "an undo gets the first refusal that applies" {
   })
 }
 
-// ## Races
+// ## Races and failures
 
-test "when two connections take one move back at once, it's refunded once" {
+// Ann lays twigs from A1 down, as a single move or as a plan of three. Returns how many, and the
+// spot of one of them.
+fn ask_for_twigs() -> (Size, Text) {
+  (line, count, spot) = each(("twig A1", 1, "A1"), ("do twig A1 twig A2 twig A3", 3, "A2"))
+  _ = send("Ann", line)
+  (count, spot)
+}
+
+// Returns the rows from A1 to A4 that have a twig, once day 0 is over.
+fn rows_with_twigs() -> List<Int> {
+  while send("guest", "score").starts_with("Season 1, day 0 of") { wait(30s) }
+  [1, 2, 3, 4].filter(row => send("guest", "core A{row}").contains("twig"))
+}
+
+// Ann sends some lines, and then two of her connections each undo a spot at once. One has to be
+// told `undone` and the other refused, and twigs have to stay due in these rows of column A.
+fn race_undos(lines: [Str], spots: [Str], undone: Str, rows_left: [Int]) {
   with_server(() => {
     key = join("Ann")
     _ = join("Bo")
     _ = send("again", "resume {key}")
-    for row in 1..=4 { _ = send("Ann", "twig A{row}") }
-    replies = simulate(only: [], () => tasks.map(["Ann", "again"], name => send(name, "undo A2")))
-    expect replies.sorted()
-      == [nothing_due("A2"), "You won't lay a twig at A2. You have 1 effort left."]
+    for line in lines { _ = send("Ann", line) }
 
-    wait_for_day(1)
-    map = send("guest", "map")
-    expect effort_of("Ann") == 1 and drawing_in(map).trim_suffix(maps.legend).count("#") == 3
-    for row in 1..=4 {
-      expect send("guest", "core A{row}").contains("twig") == (row != 2)
-    }
+    clients = ["Ann", "again"]
+    replies = simulate(only: [], () => tasks.map_index(2, i => send(clients[i], "undo {spots[i]}")))
+    expect replies == [undone, nothing_due(spots[1])] or replies == [nothing_due(spots[0]), undone]
+
+    expect moves_due() == rows_left.map(row => "t A{row}").join(", ")
+    expect rows_with_twigs() == rows_left and effort_of("Ann") == 4 - rows_left.size
+    expect drawing_in(send("guest", "map")).trim_suffix(maps.legend).count("#") == rows_left.size
   })
 }
 
+test "when two connections take one move back at once, it's refunded once" {
+  undone = "You won't lay a twig at A2. You have 1 effort left."
+  race_undos(["twig A1", "twig A2", "twig A3", "twig A4"], ["A2", "A2"], undone, [1, 3, 4])
+}
+
 test "when two connections take back different moves of one plan at once, it's refunded once" {
-  with_server(() => {
-    _ = send("again", "resume {join("Ann")}")
-    _ = send("Ann", "do twig A1 chip A2\ntwig A3")
-    lines = [("Ann", "undo A1"), ("again", "undo A2")]
-    replies = simulate(only: [], () => tasks.map(lines, ((name, line)) => send(name, line)))
-    undone = "You won't lay a twig at A1.\nYou won't chip a notch at A2.\nYou have 3 effort left."
-    expect replies == [undone, nothing_due("A2")] or replies == [nothing_due("A1"), undone]
-    expect effort_of("Ann") == 3 and moves_due() == "t A3"
-  })
+  undone = "You won't lay a twig at A1.\nYou won't chip a notch at A2.\nYou have 3 effort left."
+  race_undos(["do twig A1 chip A2", "twig A3"], ["A1", "A2"], undone, [3])
 }
 
 test "a rival who meets an undo gets the spot and pays for it, or is refused for nothing" {
@@ -165,50 +177,25 @@ test "a rival who meets an undo gets the spot and pays for it, or is refused for
   })
 }
 
-// Returns how many of the first three spots from A1 down have a twig, once day 0 is over.
-fn twigs_laid() -> Size {
-  while send("guest", "score").starts_with("Season 1, day 0 of") { wait(30s) }
-  [1, 2, 3].count(row => send("guest", "core A{row}").contains("twig"))
-}
-
-test "an undo that meets a dawn is refunded just if its move isn't made" {
+test "a move or plan whose undo meets a dawn is all refunded or all made" {
   with_server(() => {
     _ = join("Ann")
-    _ = send("Ann", "twig A1")
+    (count, spot) = ask_for_twigs()
 
     // The undo is still being saved when dawn comes, or the dawn is when the undo comes.
     (delay, is_in_time) = each((59s, true), (61s, false))
     set_disk_fault(:slow(2s))
     wait(delay)
-    reply = write_bytes("Ann", "undo A1\n", 30s).bytes().utf8_lossy().trim_end()
-    expect reply
-      == if is_in_time {
-        "You won't lay a twig at A1. You have 4 effort left."
-      } else {
-        nothing_due("A1")
-      }
+    reply = write_bytes("Ann", "undo {spot}\n", 30s).bytes().utf8_lossy().trim_end()
+    undone = List.filled_by(count, i => "You won't lay a twig at A{i + 1}.").join("\n")
+    refund = if count == 1 { " You have 4 effort left." } else { "\nYou have 4 effort left." }
+    expect reply == if is_in_time { undone + refund } else { nothing_due(spot) }
 
     wait(2m)
-    expect effort_of("Ann") == if is_in_time { 4 } else { 3 }
-    expect send("Ann", "core A1").contains("twig") == not is_in_time
+    made = if is_in_time { 0 } else { count }
+    expect rows_with_twigs().size == made and effort_of("Ann") == 4 - made
   })
 }
-
-test "a plan whose undo meets a dawn is all refunded or all made" {
-  with_server(() => {
-    _ = join("Ann")
-    _ = send("Ann", "do {twigs(3)}")
-
-    // The undo is still being saved when dawn comes, or the dawn is when the undo comes.
-    (delay, is_in_time) = each((59s, true), (61s, false))
-    set_disk_fault(:slow(2s))
-    wait(delay)
-    expect write_bytes("Ann", "undo A2\n", 30s).bytes().starts_with("You won't") == is_in_time
-    expect (twigs_laid(), effort_of("Ann")) == if is_in_time { (0, 4) } else { (3, 1) }
-  })
-}
-
-// ## Saving
 
 test "an undo that can't be saved leaves the move due, and can be tried again" {
   with_ann_and_bo(() => {
@@ -221,70 +208,50 @@ test "an undo that can't be saved leaves the move due, and can be tried again" {
   })
 }
 
-test "a move can be taken back after a crash, and stays so after another" {
+test "a move or a whole plan can be taken back after a crash, and stays so after another" {
   with_server(() => {
     key = join("Ann")
     _ = join("Bo")
-    _ = send("Ann", "twig K3")
+    is_plan = each(false, true)
+    lines = if is_plan { "do twig A1 chip A2\ndo twig K3 twig O5" } else { "twig K3" }
+    for line in lines.lines() { _ = send("Ann", line) }
+
     is_power_cut = each(false, true)
-    if is_power_cut { power_loss() } else { scenarios.kill() }
-    start([])
+    crash_and_restart(is_power_cut)
     _ = send("later", "resume {key}")
-    expect send("later", "undo K3") == "You won't lay a twig at K3. You have 4 effort left."
+    if is_plan {
+      expect send("later", "undo A2")
+        == "You won't lay a twig at A1.\nYou won't chip a notch at A2.\nYou have 2 effort left."
+    } else {
+      expect send("later", "undo K3") == "You won't lay a twig at K3. You have 4 effort left."
+    }
 
-    if is_power_cut { power_loss() } else { scenarios.kill() }
-    start([])
-    expect effort_of("Ann") == 4 and moves_due() == ""
+    // Her other plan is still due.
+    crash_and_restart(is_power_cut)
+    expect (effort_of("Ann"), moves_due()) == if is_plan { (2, "t K3, t O5") } else { (4, "") }
     wait_for_day(20)
-    expect score_of("Ann").0 == 19 and score_of("Bo").0 == 18
+    expect (score_of("Ann").0, score_of("Bo").0) == if is_plan { (20, 9) } else { (19, 18) }
   })
 }
 
-test "a plan is still whole after a crash, and taking it back leaves another plan due" {
-  with_server(() => {
-    key = join("Ann")
-    _ = join("Bo")
-    for plan in ["do twig A1 chip A2", "do twig K3 twig O5"] { _ = send("Ann", plan) }
-    scenarios.kill()
-    start([])
-    _ = send("later", "resume {key}")
-    expect send("later", "undo A2") == """
-      You won't lay a twig at A1.
-      You won't chip a notch at A2.
-      You have 2 effort left.
-      """
-
-    scenarios.kill()
-    start([])
-    expect effort_of("Ann") == 2 and moves_due() == "t K3, t O5"
-    wait_for_day(20)
-    expect score_of("Ann").0 == 20 and score_of("Bo").0 == 9
-  })
+fn crash_and_restart(is_power_cut: Bool) {
+  if is_power_cut { power_loss() } else { scenarios.kill() }
+  start([])
 }
 
-test "whatever fails, a move is either made or refunded, and a confirmed undo is kept" {
+test "whatever fails, a move or plan is all made or all refunded, and a confirmed undo is kept" {
   with_server(() => {
     _ = join("Ann")
-    _ = send("Ann", "twig A1")
-    reply = simulate(() => send("Ann", "undo A1"))
+    (count, spot) = ask_for_twigs()
+    reply = simulate(() => send("Ann", "undo {spot}"))
 
-    while send("guest", "score").starts_with("Season 1, day 0 of") { wait(30s) }
-    is_made = send("guest", "core A1").contains("twig")
-    expect effort_of("Ann") == if is_made { 3 } else { 4 }
-    expect not (is_made and reply.starts_with("You won't"))
+    made = rows_with_twigs().size
+    expect made == 0 or (made == count and not reply.starts_with("You won't"))
+    expect effort_of("Ann") == 4 - made
   })
 }
 
-test "whatever fails, a plan is all made or all refunded, and a confirmed undo is kept" {
-  with_server(() => {
-    _ = join("Ann")
-    _ = send("Ann", "do {twigs(3)}")
-    reply = simulate(() => send("Ann", "undo A2"))
-
-    outcome = (twigs_laid(), effort_of("Ann"))
-    expect outcome == (0, 4) or (outcome == (3, 1) and not reply.starts_with("You won't"))
-  })
-}
+// ## Older saves
 
 // A build that didn't record plans saved this, once Ann and Bo had joined and she had sent
 // `do twig K3 twig O5`.
