@@ -24,6 +24,13 @@ pub fn listen(connection: Str) -> Text {
   write_bytes(connection, "", 1ms).bytes().utf8_lossy().trim_end()
 }
 
+// Sends a line on a connection that's been greeted. Returns the reply, if the server then closes
+// it.
+pub fn last_reply(connection: Str, line: Str) -> Text? {
+  reply = write_bytes(connection, "{line}\n", 5s)
+  if reply.is_closed() { reply.bytes().utf8_lossy().trim_end() } else { none }
+}
+
 // Sends bytes, and doesn't wait for any reply. Returns what has arrived already.
 pub fn send_unread(client: Str, bytes: Str) -> Text {
   scenarios.write_bytes_until(client, bytes, 0s, _ => true).bytes().utf8_lossy()

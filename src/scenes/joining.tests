@@ -2,7 +2,7 @@
 import tasks
 import server/scenarios { power_loss, set_disk_fault, start, wait }
 import ../main { with_server }
-import ./helpers { join, key_in, send }
+import ./helpers { join, key_in, last_reply, listen, send }
 
 with scenarios
 
@@ -16,6 +16,19 @@ test "a player joins, and comes back with the key after a power failure" {
     start([])
     expect send("later", "join Ann").starts_with("Sorry, someone already has that name.")
     expect send("later", "resume {key}").starts_with("Welcome, bo. You tend the jade spring (J)")
+  })
+}
+
+test "a name may have 16 letters, and a key doesn't ignore case" {
+  with_server(() => {
+    name = "a".repeat(16)
+    expect send("ann", "join {name}a") == "Sorry, a name is 1 to 16 letters or digits."
+    welcome = send("ann", "join {name}")
+    expect welcome.starts_with("Welcome, {name}.")
+
+    _ = listen("other")
+    expect last_reply("other", "resume {key_in(welcome).upper_ascii()}")
+      == "Sorry, that key doesn't open a spring this season. Goodbye."
   })
 }
 

@@ -96,6 +96,19 @@ test "a connection that loses its key finishes the command that it began, and be
   })
 }
 
+// A forecast first waits for the earlier replies to be read, and the key is lost during that wait.
+test "a connection that loses its key still gets the forecast that it began" {
+  with_server(() => {
+    key = join("Ann")
+    early = send_unread("Ann", "try 1 twig A1\n".repeat(100))
+    for i in 0..4 { expect can_resume("Ann-{i}", key) }
+
+    heard = early + listen("Ann")
+    expect heard.count("Forecast") < 100 and heard.count("Sorry") == 1
+    expect heard.ends_with("You lose: nothing\n\n{key_overused}")
+  })
+}
+
 test "when seven connections resume at once, all are welcomed and four stay" {
   with_server(() => {
     key = join("Ann")

@@ -1,7 +1,7 @@
 // Lines that are mistyped, too long or not commands at all.
 import server/scenarios { write_bytes }
 import ../main { with_server }
-import ./helpers { send }
+import ./helpers { last_reply, other_words, send }
 
 with scenarios
 
@@ -44,5 +44,23 @@ test "whatever command a client begins with, and however it's answered, a slip i
         expect send(client, "hlep") == "Sorry, that isn't a command. Try `help`."
       }
     }
+  })
+}
+
+test "a first command with the wrong words is a slip, and a switch ignores case" {
+  with_server(() => {
+    for line in ["resume", "resume a b", "water now", "quit now", "watch maybe"] {
+      client = line.replace(" ", "-")
+      expect send(client, line) == other_words
+      expect send(client, "WATCH Off") == "You aren't watching."
+      expect send(client, "Color OFF") == "Maps will be plain."
+    }
+  })
+}
+
+test "a line may have 256 bytes, and no more" {
+  with_server(() => {
+    expect send("guest", "water".pad_end(256)).starts_with("The springs have given")
+    expect last_reply("guest", "water".pad_end(257)) == "Sorry, that line is too long. Goodbye."
   })
 }

@@ -3,7 +3,8 @@ import tasks
 import server/scenarios { set_disk_fault, wait, write_bytes }
 import ../main { with_server }
 import ./helpers {
-  bad_spot, effort_of, join, moves_due, no_spring, other_words, send, twigs, with_ann_and_bo,
+  bad_spot, effort_of, join, moves_due, no_spring, other_words, send, twigs, wait_for_day,
+  with_ann_and_bo,
 }
 
 with scenarios
@@ -74,6 +75,47 @@ test "a plan gets the first refusal that applies, and then none of it is made or
     expect send("Ann", "do twig K4 chip k4") == twice
     expect send("Ann", "do twig K4 twig K4 twig O5") == twice
     expect effort_of("Ann") == 4 and moves_due() == "t O5"
+  })
+}
+
+// ## A single move and a `do` of one are worded differently
+
+test "only a `do` names a busy spot, and puts the effort on a line of its own" {
+  with_server(() => {
+    _ = join("Ann")
+    _ = send("Ann", "twig K4")
+    expect send("Ann", "chip K4") == "Sorry, someone is already working there today."
+    expect send("Ann", "do chip K4") == "Sorry, someone is already working at K4 today."
+    expect send("Ann", "do twig A1") == "At dawn you'll lay a twig at A1.\nYou have 2 effort left."
+  })
+}
+
+test "only a `do` is told its cost, and having no effort is refused before a busy spot" {
+  with_server(() => {
+    _ = join("Ann")
+    for line in ["twig K4", "do twig A1", "do twig A2 twig A3"] { _ = send("Ann", line) }
+    expect send("Ann", "twig K4") == "Sorry, you have no effort left. `score` says when more comes."
+    expect send("Ann", "do twig K4") == "Sorry, that takes 1 effort, and you have 0."
+    expect send("Ann", "undo A1") == "You won't lay a twig at A1. You have 1 effort left."
+  })
+}
+
+test "only a `do` or a `try` names a spot that's too low to chip" {
+  with_server(() => {
+    _ = join("Ann")
+    for day in [0, 1, 2, 3, 6] {
+      wait_for_day(day)
+      expect send("Ann", "chip A19").starts_with("At dawn")
+    }
+
+    wait_for_day(12)
+    expect send("Ann", "look A19").starts_with("A19 is bare rock, 8 mm above the river.")
+    expect send("Ann", "chip A19") == "Sorry, a notch there would reach the level of the river."
+    for line in ["do chip A19", "try 1 chip A19"] {
+      expect send("Ann", line) == "Sorry, a notch at A19 would reach the level of the river."
+    }
+
+    expect effort_of("Ann") == 1
   })
 }
 

@@ -4,8 +4,8 @@ import server/scenarios { power_loss, set_disk_fault, start, wait, write_bytes }
 import ../main { with_server }
 import ../maps
 import ./helpers {
-  bad_spot, drawing_in, effort_of, ending_of, join, moves_due, no_spring, nothing_due, other_words,
-  score_of, season_over, send, wait_for_day, with_ann_and_bo,
+  bad_spot, can_resume, drawing_in, effort_of, ending_of, join, moves_due, no_spring, nothing_due,
+  other_words, score_of, season_over, send, wait_for_day, with_ann_and_bo,
 }
 
 with scenarios
@@ -266,5 +266,21 @@ test "the moves that are due in an older save count as single" {
 
     wait_for_day(20)
     expect score_of("Ann").0 == 24 and score_of("Bo").0 == 20
+  })
+}
+
+// A build that recorded plans only for `do` saved this, once Ann had joined and sent
+// `do twig K3 twig O5` and `chip A1`.
+const mixed_journal: [u8] = embed "../../test/saves/plan-and-move.journal"
+
+test "a plan and a single move in an older save are each taken back by themselves" {
+  with_server(files: [("data/state.1", mixed_journal)], () => {
+    expect can_resume("Ann", "70f02306cd6c754682f5c1620fc42170")
+    expect send("Ann", "undo K3") == """
+      You won't lay a twig at K3.
+      You won't lay a twig at O5.
+      You have 3 effort left.
+      """
+    expect send("Ann", "undo A1") == "You won't chip a notch at A1. You have 4 effort left."
   })
 }
