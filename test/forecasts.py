@@ -1,34 +1,14 @@
 #!/usr/bin/env python3
 # Plays a season on the built server, with six springs, while twenty clients repeat the longest
-# forecasts. The test runner sets PROGRAM and PORT.
-import os
+# forecasts.
 import re
-import socket
-import subprocess
 import time
 from concurrent.futures import ThreadPoolExecutor
 
-port = int(os.environ["PORT"])
+from terraces import Client, running
+
 OVER = "Sorry, this season is over. `score` says when the next one opens.\n"
 TEN_MOVES = " ".join(f"twig K{row}" for row in range(1, 11))
-
-
-class Client:
-    def __init__(self):
-        self.socket = socket.create_connection(("127.0.0.1", port), timeout=30)
-        self.lines = self.socket.makefile()
-        self.receive()
-
-    def receive(self):
-        message = ""
-        while (line := self.lines.readline()) != "\n":
-            assert line, "the server closed the connection"
-            message += line
-        return message
-
-    def ask(self, command):
-        self.socket.sendall(f"{command}\n".encode())
-        return self.receive()
 
 
 # Keeps this many lines unanswered until the season is over, and returns how many forecasts it got.
@@ -65,13 +45,13 @@ def keep_moving(players):
     return longest_wait, longest_day
 
 
-def play_season(pool):
-    players = [Client() for _ in range(6)]
-    keys = [player.ask(f"join p{seat}").split()[-1] for seat, player in enumerate(players)]
+def play_season(server, pool):
+    players = [Client(server) for _ in range(6)]
+    keys = [player.join(f"p{seat}") for seat, player in enumerate(players)]
 
     counts = []
     for number in range(20):
-        client, line = Client(), "try 60"
+        client, line = Client(server), "try 60"
         if number >= 10:
             client.ask(f"resume {keys[number % len(keys)]}")
             line += f" {TEN_MOVES}"
@@ -83,12 +63,6 @@ def play_season(pool):
     print(f"{sum(counts)} forecasts, slowest move {longest_wait:.3f} s, day {longest_day:.3f} s")
 
 
-flags = ["--listen", f"127.0.0.1:{port}", "--data", "data", "--day", "20ms"]
-server = subprocess.Popen([os.environ["PROGRAM"], *flags], stdout=subprocess.PIPE)
-try:
-    assert server.stdout.readline().startswith(b"listening")
-    play_season(ThreadPoolExecutor(20))
-    server.terminate()
-    assert server.wait(20) == 0, "the server didn't stop cleanly"
-finally:
-    server.kill()
+with running(day="20ms") as server:
+    play_season(server, ThreadPoolExecutor(20))
+    server.stop()

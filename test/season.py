@@ -1,37 +1,15 @@
 #!/usr/bin/env python3
 # Plays a whole season on the built server, with six busy players, 50 watchers and 150 idle guests.
-# The test runner sets PROGRAM and PORT.
-import os
 import random
 import re
-import socket
-import subprocess
 import time
 
-port = int(os.environ["PORT"])
+from terraces import Client, running
 
 
-class Client:
-    def __init__(self):
-        self.socket = socket.create_connection(("127.0.0.1", port), timeout=30)
-        self.lines = self.socket.makefile()
-        self.receive()
-
-    def receive(self):
-        message = ""
-        while (line := self.lines.readline()) != "\n":
-            assert line, "the server closed the connection"
-            message += line
-        return message
-
-    def ask(self, command):
-        self.socket.sendall(f"{command}\n".encode())
-        return self.receive()
-
-
-def play_season():
+def play_season(server):
     # Only the first watcher reads, so the others fall as far behind as they can.
-    guests = [Client() for _ in range(200)]
+    guests = [Client(server) for _ in range(200)]
     for guest in guests:
         guest.ask("color on")
 
@@ -39,13 +17,12 @@ def play_season():
     for watcher in watchers[:32]:
         assert watcher.ask("watch on").startswith("Season 1")
 
-    players = [Client() for _ in range(6)]
-    welcomes = [player.ask(f"join player{seat}") for seat, player in enumerate(players)]
-    assert all(welcome.startswith("Welcome") for welcome in welcomes)
+    players = [Client(server) for _ in range(6)]
+    keys = [player.join(f"player{seat}") for seat, player in enumerate(players)]
 
     # Only 32 guests can watch, so the rest use each key's other three connections.
-    for watcher, welcome in zip(watchers[32:], welcomes * 3):
-        watcher.ask(f"resume {welcome.split()[-1]}")
+    for watcher, key in zip(watchers[32:], keys * 3):
+        watcher.ask(f"resume {key}")
         assert watcher.ask("watch on").startswith("Season 1")
 
     rng = random.Random(1)
@@ -71,12 +48,6 @@ def play_season():
     assert score.count("player") >= 7, score
 
 
-flags = ["--listen", f"127.0.0.1:{port}", "--data", "data", "--day", "20ms"]
-server = subprocess.Popen([os.environ["PROGRAM"], *flags], stdout=subprocess.PIPE)
-try:
-    assert server.stdout.readline().startswith(b"listening")
-    play_season()
-    server.terminate()
-    assert server.wait(20) == 0, "the server didn't stop cleanly"
-finally:
-    server.kill()
+with running(day="20ms") as server:
+    play_season(server)
+    server.stop()
