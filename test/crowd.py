@@ -1,17 +1,20 @@
 #!/usr/bin/env python3
 # Crowds a built server that can open only a few files, and then has a player get in.
+import sys
 import tempfile
 import threading
 import time
 import traceback
 from concurrent.futures import ThreadPoolExecutor
-from contextlib import suppress
+from contextlib import contextmanager, suppress
+from functools import partial
 
 from terraces import FULL, Client, running
 
 NO_PLACE = "Sorry, too many people are watching. You can still use `map`.\n"
 KEY_OVERUSED = "Sorry, your key is in use on too many connections. Goodbye.\n"
 FAST = 20_000_000  # bytes a second
+ROOM = {64: 40, 128: 80, 1024: 704}  # How many connections fit, by the limit on files.
 
 
 # Returns the player's key.
@@ -33,47 +36,25 @@ def resume_within_10_seconds(server, key):
     assert time.monotonic() < deadline, "a player was kept out for over 10 seconds"
 
 
-def a_player_gets_past_watchers(server):
+def a_player_gets_past_watchers(server, room):
     key = join_and_quit(server, "Ann")
-    guests = [Client(server) for _ in range(80)]
+    guests = [Client(server) for _ in range(room)]
     replies = [guest.ask("watch on") for guest in guests]
     time.sleep(12)
     assert Client(server).ask(f"resume {key}") == "Welcome, Ann. You tend the rust spring (R).\n"
 
     assert all(reply.startswith("Season 1, day 0 ") for reply in replies[:32])
-    assert replies[32:] == [NO_PLACE] * 48
+    assert replies[32:] == [NO_PLACE] * (room - 32)
     assert all(guest.receive().startswith("Season 1, day 1 ") for guest in guests[:32])
 
 
-def a_newcomer_gets_past_silent_guests(server, last_words=b""):
-    ann = Client(server)
-    ann.ask("join Ann")
-
-    guests = []
-    while (guest := Client(server)).greeting != FULL:
-        guest.ask("map")
-        guests.append(guest)
-        assert len(guests) < 128, "the server never filled"
-
-    for guest in guests:
-        guest.socket.sendall(last_words)
-
-    time.sleep(12)
-    assert Client(server).ask("join Bo").startswith("Welcome, Bo. You tend the jade spring")
-    assert "rust Ann" in ann.ask("score")
-
-
-def a_newcomer_gets_past_queued_forecasts(server):
-    a_newcomer_gets_past_silent_guests(server, b"try 60\n" * 5000)
-
-
-def a_player_gets_past_a_rivals_connections(server):
+def a_player_gets_past_a_rivals_connections(server, room):
     ann = Client(server)
     key = ann.join("Ann")
     bo_key = join_and_quit(server, "Bo")
 
     connections = [ann]
-    for _ in range(100):
+    for _ in range(room + 20):
         connections.append(Client(server))
         assert connections[-1].ask(f"resume {key}").startswith("Welcome, Ann.")
 
@@ -89,16 +70,16 @@ def keep_reading(guests, bytes_per_second, stop):
                 guest.socket.recv(bytes_per_second // 20)
 
 
-# Five players, the watchers and the guests fill the server. Each guest sends the backlog in one
-# write, and then only reads.
-def a_player_gets_past_backlogs(server, watcher_count, guest_count, backlog, bytes_per_second):
-    staying = [Client(server) for _ in range(5 + watcher_count)]
+# Fills the server with five players, the watchers and other guests. Each of those guests sends the
+# backlog in one write, and then only reads, at `pace` bytes a second.
+@contextmanager
+def crowded(server, room, watchers=0, backlog=b"", pace=0):
+    staying = [Client(server) for _ in range(5 + watchers)]
     for seat, client in enumerate(staying):
         client.ask(f"join p{seat}" if seat < 5 else "watch on")
 
-    key = join_and_quit(server, "p5")
     guests = []
-    for _ in range(guest_count):
+    for _ in range(room - len(staying)):
         guests.append(Client(server))
         guests[-1].ask("score")
 
@@ -108,40 +89,62 @@ def a_player_gets_past_backlogs(server, watcher_count, guest_count, backlog, byt
         guest.socket.setblocking(False)
 
     stop = threading.Event()
-    threading.Thread(target=keep_reading, args=(guests, bytes_per_second, stop)).start()
+    threading.Thread(target=keep_reading, args=(guests, pace, stop)).start()
     try:
-        resume_within_10_seconds(server, key)
+        yield
     finally:
         stop.set()
 
-    assert all(client.ask("score").startswith("Season 1") for client in staying)
+    for client in staying:
+        score = client.ask("score")
+        assert score.startswith("Season 1") and all(f" p{seat} " in score for seat in range(5))
 
 
-def run(max_files, case, *arguments):
+def a_player_gets_past_guests(server, room, **crowd):
+    key = join_and_quit(server, "Ann")
+    with crowded(server, room, **crowd):
+        resume_within_10_seconds(server, key)
+
+
+# The newcomer tries just once.
+def a_newcomer_gets_past_guests(server, room, **crowd):
+    with crowded(server, room, **crowd):
+        time.sleep(12)
+        assert Client(server).ask("join Bo").startswith("Welcome, Bo. You tend the teal spring")
+
+
+def run(max_files, case):
     with running(day="15s", data=tempfile.mkdtemp(dir="."), max_files=max_files) as server:
-        case(server, *arguments)
+        case(server, ROOM[max_files])
+
+
+def player_past(**crowd):
+    return partial(a_player_gets_past_guests, **crowd)
 
 
 # A few cases run side by side, each on a server of its own. The first three mostly wait.
-cases = [
-    (128, a_player_gets_past_watchers),
-    (128, a_newcomer_gets_past_silent_guests),
-    (128, a_newcomer_gets_past_queued_forecasts),
-    (128, a_player_gets_past_a_rivals_connections),
-    (64, a_player_gets_past_backlogs, 32, 3, b"try 60\r\n" * 20_000, FAST),
-    (64, a_player_gets_past_backlogs, 32, 3, b"try 10\n" * 20_000, FAST),
-    (64, a_player_gets_past_backlogs, 0, 35, b"map\n" * 10_000, 200_000),
-    (1024, a_player_gets_past_backlogs, 0, 699, b"join x\n" * 8000, FAST),
-    (1024, a_player_gets_past_backlogs, 0, 699, b"join x\n" * 8000, 0),
+cases = {
+    "watchers": (128, a_player_gets_past_watchers),
+    "a newcomer, and idle guests": (128, a_newcomer_gets_past_guests),
+    "a newcomer, and unread forecasts": (
+        128, partial(a_newcomer_gets_past_guests, backlog=b"try 60\n" * 5000)),
+    "a rival's connections": (128, a_player_gets_past_a_rivals_connections),
+    "long forecasts": (64, player_past(watchers=32, backlog=b"try 60\r\n" * 20_000, pace=FAST)),
+    "short forecasts": (64, player_past(watchers=32, backlog=b"try 10\n" * 20_000, pace=FAST)),
+    "slowly read maps": (64, player_past(backlog=b"map\n" * 10_000, pace=200_000)),
+    "refused joins": (1024, player_past(backlog=b"join x\n" * 8000, pace=FAST)),
+    "unread refused joins": (1024, player_past(backlog=b"join x\n" * 8000)),
     # These replies fit in the system's buffers, so the server is done long before the guests are.
-    (128, a_player_gets_past_backlogs, 32, 43, b"map\n" * 500, 50_000),
-    (128, a_player_gets_past_backlogs, 32, 43, b"map\n" * 500 + b"quit\n", 50_000),
-]
+    "buffered maps": (128, player_past(watchers=32, backlog=b"map\n" * 500, pace=50_000)),
+    "buffered maps, and then quit": (
+        128, player_past(watchers=32, backlog=b"map\n" * 500 + b"quit\n", pace=50_000)),
+}
 with ThreadPoolExecutor(4) as pool:
-    jobs = [pool.submit(run, *case) for case in cases]
+    jobs = {name: pool.submit(run, *case) for name, case in cases.items()}
 
-failures = {number: job.exception() for number, job in enumerate(jobs, 1) if job.exception()}
-for failure in failures.values():
+failures = {name: job.exception() for name, job in jobs.items() if job.exception()}
+for name, failure in failures.items():
+    print(f"The case of {name} failed:", file=sys.stderr)
     traceback.print_exception(failure)
 
-assert not failures, f"cases {list(failures)} failed"
+assert not failures, f"these cases failed: {'; '.join(failures)}"
