@@ -20,10 +20,11 @@ pub data Work {
   by: Color,
   tool: Tool,
   spot: Spot,
-  first_spot: Spot? = none,  // Where its plan begins. It's none for a single move.
+  first_spot: Spot? = none,  // Where its plan begins. Only older saves leave it out.
 }
 
-// A plan is known by its first spot, and a single move is a plan by itself.
+// A plan is the moves that one command asked for, even if that's just one. It's known by its first
+// spot, and a move that was saved without that is a plan by itself.
 pub fn Work.plan_id(self) -> Spot { @first_spot else @spot }
 
 pub type Hillside {
@@ -78,15 +79,6 @@ pub fn Hillside.territory(self, color: Color) -> Size {
 
 pub fn Hillside.work_at(self, spot: Spot) -> Work? {
   @planned.first_where(work => work.spot == spot)
-}
-
-pub fn Hillside.plan(edit self, work: Work) fails Refusal {
-  require work.first_spot is none
-  claim if succeeds { @planned == old @planned + [work] } else { @planned == old @planned }
-
-  if @work_at(work.spot) is not none { fail Refusal.spot_busy }
-  if work.tool is :chip and not @cores[work.spot].can_be_chipped() { fail Refusal.too_low }
-  @planned.push(work)
 }
 
 pub spec fn work_of(by: Color, moves: [Move]) -> [Work] {

@@ -44,7 +44,7 @@ fn k(row: Int) -> Spot { (row - 1) * width + 10 }
 
 test "a twig turns a stream aside at dawn, and claims nothing" {
   var hill = after_days(1, 2, [:rust])
-  hill.plan(Work { by: :jade, tool: :twig, spot: k(4) })
+  hill.plan_all(:jade, [Move { tool: :twig, spot: k(4) }])
   expect hill.water.is_wet[k(4)]
   hill.pass_day(3, [:rust])
   expect not hill.water.is_wet[k(4)] and hill.cores[k(4)].has_bare_twig()
@@ -53,7 +53,7 @@ test "a twig turns a stream aside at dawn, and claims nothing" {
 
 test "a notch draws a stream toward it" {
   var hill = after_days(1, 2, [:rust])
-  hill.plan(Work { by: :rust, tool: :chip, spot: k(4) + 1 })
+  hill.plan_all(:rust, [Move { tool: :chip, spot: k(4) + 1 }])
   expect not hill.water.is_wet[k(4) + 1]
   hill.pass_day(3, [:rust])
   expect hill.water.depth[k(4) + 1] > 0
@@ -61,14 +61,14 @@ test "a notch draws a stream toward it" {
 
 test "a spot takes one piece of work a day, and can't be chipped down to the river" {
   var hill = Hillside(1)
-  chip = Work { by: :rust, tool: :chip, spot: k(20) }
+  chip = Move { tool: :chip, spot: k(20) }
   while hill.cores[k(20)].height() > 20 {
-    hill.plan(chip)
-    expect hill.plan(chip) fails :spot_busy
+    hill.plan_all(:rust, [chip])
+    expect hill.plan_all(:rust, [chip]) fails :busy_at(_)
     hill.pass_day(1, [])
   }
 
-  expect hill.plan(chip) fails :too_low
+  expect hill.plan_all(:rust, [chip]) fails :too_low_at(_)
   expect hill.water.ground[k(20)] > 0
 }
 

@@ -16,7 +16,7 @@ pub type Command =
   | help
   | join(Name)
   | resume(key: Text)
-  | move(Tool, Spot)
+  | move(Move)
   | do(List<Move>)
   | undo(Spot)
   | forecast(days: Size, moves: List<Move>)
@@ -63,8 +63,8 @@ pub fn parse(line: [u8]) -> Command? fails Refusal {
     ("help", []) => :help
     ("join", [name]) => :join(Name.of(name) else fail Refusal.bad_name)
     ("resume", [key]) => :resume(key)
-    ("twig", [spot]) => :move(:twig, parse_spot(spot))
-    ("chip", [spot]) => :move(:chip, parse_spot(spot))
+    ("twig", [spot]) => :move(Move { tool: :twig, spot: parse_spot(spot) })
+    ("chip", [spot]) => :move(Move { tool: :chip, spot: parse_spot(spot) })
     ("do", [_, ..]) => :do(parse_moves(split_moves(words[1..])))
     ("undo", [spot]) => :undo(parse_spot(spot))
     ("try", [days, ..]) => {

@@ -12,16 +12,12 @@ pub type Refusal =
   | wrong_key
   | bad_spot
   | not_playing
-  | no_effort
-  | spot_busy
-  | too_low
   | season_over
   | no_free_place
   | bad_days
   | not_begun
   | nothing_due(Spot)
   | too_little_effort(cost: Size, effort: Effort)
-  // A plan has several moves, so these say which one is at fault.
   | twice_at(Spot)
   | busy_at(Spot)
   | too_low_at(Spot)
@@ -37,9 +33,6 @@ pub fn Refusal.message(self) -> Text {
     :wrong_key => "that key doesn't open a spring this season."
     :bad_spot => "a spot is a column and a row, from A1 to Y20."
     :not_playing => "you have no spring. Use `join NAME` or `resume KEY`."
-    :no_effort => "you have no effort left. `score` says when more comes."
-    :spot_busy => "someone is already working there today."
-    :too_low => "a notch there would reach the level of the river."
     :season_over => "this season is over. `score` says when the next one opens."
     :no_free_place => "too many people are watching. You can still use `map`."
     :bad_days => "a forecast is for 1 to 60 days."
@@ -49,5 +42,15 @@ pub fn Refusal.message(self) -> Text {
     :twice_at(spot) => "{grid.name(spot)} is in your plan twice."
     :busy_at(spot) => "someone is already working at {grid.name(spot)} today."
     :too_low_at(spot) => "a notch at {grid.name(spot)} would reach the level of the river."
+  }
+}
+
+// `twig` and `chip` have one spot and always cost the same, so their refusals give neither.
+pub fn Refusal.message_for_single_move(self) -> Text {
+  match self {
+    :too_little_effort(_, _) => "you have no effort left. `score` says when more comes."
+    :busy_at(_) => "someone is already working there today."
+    :too_low_at(_) => "a notch there would reach the level of the river."
+    else => @message()
   }
 }

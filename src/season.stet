@@ -4,10 +4,9 @@ part proofs/season
 import server/store
 import ./colors { Color }
 import ./grid { Spot }
-import ./hillside { Hillside, Move, Tool, Work }
+import ./hillside { Hillside, Move, Work }
 import ./players { Effort, KeyHash, Name, Player, days_per_effort }
 import ./refusal { Refusal }
-import ./stone
 
 pub const last_day = 360
 
@@ -85,42 +84,7 @@ pub fn Season.join(edit self, name: Name, key: KeyHash) -> Player fails Refusal 
   player
 }
 
-// Plans a move for the player with this key, and returns the effort that they have left.
-pub fn Season.make_move(edit self, key: KeyHash, tool: Tool, spot: Spot) -> Effort fails Refusal {
-  // **A move costs its maker one effort, and costs nobody else anything.**
-  claim if succeeds {
-    @players.size == (old @players).size and any mover, payer in old @players {
-      payer.has_key(key)
-        and @hillside.planned == old @hillside.planned + [Work { by: payer.color, tool, spot }]
-        and every seat, player in old @players {
-          @players[seat].effort == player.effort - if seat == mover { 1 } else { 0 }
-        }
-    }
-  }
-
-  claim if fails {
-    @players == old @players and @hillside.planned == old @hillside.planned
-  }
-
-  // Until the season ends, a player who has effort can always work on a free spot, unless a notch
-  // there would reach the river.
-  claim if (tool is :twig or stone.top_of((old @hillside.cores)[spot]) > stone.notch_depth)
-      and old @day < last_day
-      and (old self).player_with(key) is some(player)
-      and player.effort > 0
-      and (old @hillside.planned).all(work => work.spot != spot) {
-    succeeds
-  }
-
-  seat = @players.find_where(player => player.has_key(key)) else fail Refusal.not_playing
-  if @is_over() { fail Refusal.season_over }
-  if @players[seat].effort == 0 { fail Refusal.no_effort }
-  @hillside.plan(Work { by: @players[seat].color, tool, spot })
-  @players[seat].spend_effort(1)
-  @players[seat].effort
-}
-
-// Plans all of the moves or none, and returns the effort that their maker has left.
+// Plans all of the moves or none, for the player with this key. Returns the effort that's left.
 pub fn Season.make_moves(edit self, key: KeyHash, moves: [Move]) -> Effort fails Refusal {
   // **A plan is made whole, and costs its maker one effort a move, and nobody else anything.**
   claim if succeeds {

@@ -1,5 +1,6 @@
 import random
 import ./grid { spot_count }
+import ./hillside { Tool }
 
 fn key_of(seat: Int) -> KeyHash { players.hash_key("key {seat}") }
 
@@ -7,6 +8,10 @@ fn with_players(number: Int, count: Int) -> Season {
   var game = Season(number)
   for seat in 0..count { _ = game.join("player{seat}", key_of(seat)) }
   game
+}
+
+fn Season.make_move(edit self, key: KeyHash, tool: Tool, spot: Spot) -> Effort fails Refusal {
+  @make_moves(key, [Move { tool, spot }])
 }
 
 test "effort builds up every six days, to ten" {

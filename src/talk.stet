@@ -14,7 +14,7 @@ import ./gallery { Gallery, Place }
 import ./grid { Spot }
 import ./hillside { Move, Tool }
 import ./maps
-import ./players { KeyHash, Name, Player }
+import ./players { Effort, KeyHash, Name, Player }
 import ./protocol { Command }
 import ./refusal { Refusal }
 import ./reports
@@ -169,8 +169,18 @@ fn Session.run(edit self, edit connection: listener.Connection, command: Command
     :help => protocol.help
     :join(name) => @join(name)
     :resume(key) => @resume(players.hash_key(key))
-    :move(tool, spot) => make_move(@key else fail Refusal.not_playing, tool, spot)
-    :do(moves) => make_moves(@key else fail Refusal.not_playing, moves)
+    // A single move is a plan of one, and differs from a `do` only in its wording.
+    :move(move) => {
+      effort = make_moves(@key else fail Refusal.not_playing, [move]) catch Refusal(reason) {
+        return "Sorry, {reason.message_for_single_move()}"
+      }
+
+      "{promise(move)} You have {effort} effort left."
+    }
+    :do(moves) => {
+      effort = make_moves(@key else fail Refusal.not_playing, moves)
+      "{moves.map(promise).join("\n")}\nYou have {effort} effort left."
+    }
     :undo(spot) => undo_move(@key else fail Refusal.not_playing, spot)
     :forecast(days, moves) => {
       @flush(edit connection)  // so that the replies to earlier lines don't wait for this one
@@ -261,16 +271,9 @@ fn Session.become_player(edit self, key: KeyHash) {
   @place = none
 }
 
-fn make_move(key: KeyHash, tool: Tool, spot: Spot) -> Text {
-  effort = database.change(rules.no_caller(), (state, _) => state.season.make_move(key, tool, spot))
-  "{promise(tool, spot)} You have {effort} effort left."
-}
-
 // The moves are one change, so no rival, dawn or crash can come between them.
-fn make_moves(key: KeyHash, moves: [Move]) -> Text {
-  effort = database.change(rules.no_caller(), (state, _) => state.season.make_moves(key, moves))
-  promises = moves.map(move => promise(move.tool, move.spot)).join("\n")
-  "{promises}\nYou have {effort} effort left."
+fn make_moves(key: KeyHash, moves: [Move]) -> Effort {
+  database.change(rules.no_caller(), (state, _) => state.season.make_moves(key, moves))
 }
 
 // Finding the plan and refunding it are one change, so no dawn or other undo can come between them.
@@ -282,7 +285,7 @@ fn undo_move(key: KeyHash, spot: Spot) -> Text {
   "{lines}{separator}You have {effort} effort left."
 }
 
-fn promise(tool: Tool, spot: Spot) -> Text { "At dawn you'll {describe_move(tool, spot)}." }
+fn promise(move: Move) -> Text { "At dawn you'll {describe_move(move.tool, move.spot)}." }
 
 fn describe_move(tool: Tool, spot: Spot) -> Text {
   action = match tool {

@@ -21,20 +21,9 @@ pub fn outlook_comes_true(game: Season, days: Size) -> Bool {
   hillside_on(outlook.day, game) == outlook.hillside
 }
 
-// **A move that's taken back leaves the game exactly as it was before the move.**
-pub fn undo_leaves_no_trace(game: Season, key: KeyHash, tool: Tool, spot: Spot) -> Bool {
-  claim result
-
-  var real = copy game
-  _ = real.make_move(key, tool, spot) catch _ { return true }
-  spec plan = real.hillside.planned[game.hillside.planned.size..]
-  (undone, _) = real.undo_move(key, spot) catch _ { return false }
-  proof takes_back_latest(spot, game.hillside.planned, plan, undone, real.hillside.planned)
-  real == game
-}
-
-// **So does a plan, whichever of its moves is named,** and the undo lists them all in their order.
-pub fn plan_is_undone_whole(game: Season, key: KeyHash, moves: [Move], named: Size) -> Bool {
+// **A plan that's taken back leaves the game exactly as it was before,** whichever of its moves is
+// named, and the undo lists them all in their order.
+pub fn undo_leaves_no_trace(game: Season, key: KeyHash, moves: [Move], named: Size) -> Bool {
   require named < moves.size
   claim result
 
