@@ -32,7 +32,7 @@ fn listed(names: [Text]) -> Text {
 // Words a forecast with hindsight: it really makes the moves, waits, and reads `map` and `score`.
 fn hindsight(game: Season, days: Size, seat: Size, moves: [Move]) -> Text fails Refusal {
   var moved = copy game, unmoved = copy game
-  _ = moved.make_moves(key_of(seat), moves)
+  _ = moved.make_plan(key_of(seat), moves)
   for _ in 0..days {
     if moved.day == 360 { break }
     moved.pass_day()
@@ -79,7 +79,7 @@ test "on any day of any game, a forecast says what then happens, or is refused a
   for day in 0..=today {
     if day < count { _ = game.join("player{day}", key_of(day)) }
     if day == today or rng.chance(0.1) {
-      _ = game.make_moves(key_of(rng.below(count)), draw_moves(edit rng, 2)) catch _ {}
+      _ = game.make_plan(key_of(rng.below(count)), draw_moves(edit rng, 2)) catch _ {}
     }
 
     if day < today { game.pass_day() }

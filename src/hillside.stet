@@ -95,7 +95,7 @@ pub spec fn Hillside.has_room_for(self, moves: [Move]) -> Bool {
 }
 
 // Plans all of the moves, or none.
-pub fn Hillside.plan_all(edit self, by: Color, moves: [Move]) fails Refusal {
+pub fn Hillside.add_plan(edit self, by: Color, moves: [Move]) fails Refusal {
   claim succeeds == (old self).has_room_for(moves)
   claim @planned == if succeeds { old @planned + work_of(by, moves) } else { old @planned }
 
@@ -111,7 +111,7 @@ pub fn Hillside.plan_all(edit self, by: Color, moves: [Move]) fails Refusal {
 }
 
 // Takes back the whole of a color's plan that has work at a spot, and returns it in its order.
-pub fn Hillside.unplan(edit self, by: Color, spot: Spot) -> List<Work> fails Refusal {
+pub fn Hillside.remove_plan(edit self, by: Color, spot: Spot) -> List<Work> fails Refusal {
   claim succeeds == (old @planned).any(work => work.spot == spot and work.by == by)
   claim if succeeds {
     is_taken_back(spot, result, old @planned, @planned) and result.all(work => work.by == by)

@@ -44,7 +44,7 @@ fn k(row: Int) -> Spot { (row - 1) * width + 10 }
 
 test "a twig turns a stream aside at dawn, and claims nothing" {
   var hill = after_days(1, 2, [:rust])
-  hill.plan_all(:jade, [Move { tool: :twig, spot: k(4) }])
+  hill.add_plan(:jade, [Move { tool: :twig, spot: k(4) }])
   expect hill.water.is_wet[k(4)]
   hill.pass_day(3, [:rust])
   expect not hill.water.is_wet[k(4)] and hill.cores[k(4)].has_bare_twig()
@@ -53,7 +53,7 @@ test "a twig turns a stream aside at dawn, and claims nothing" {
 
 test "a notch draws a stream toward it" {
   var hill = after_days(1, 2, [:rust])
-  hill.plan_all(:rust, [Move { tool: :chip, spot: k(4) + 1 }])
+  hill.add_plan(:rust, [Move { tool: :chip, spot: k(4) + 1 }])
   expect not hill.water.is_wet[k(4) + 1]
   hill.pass_day(3, [:rust])
   expect hill.water.depth[k(4) + 1] > 0
@@ -63,12 +63,12 @@ test "a spot takes one piece of work a day, and can't be chipped down to the riv
   var hill = Hillside(1)
   chip = Move { tool: :chip, spot: k(20) }
   while hill.cores[k(20)].height() > 20 {
-    hill.plan_all(:rust, [chip])
-    expect hill.plan_all(:rust, [chip]) fails :busy_at(_)
+    hill.add_plan(:rust, [chip])
+    expect hill.add_plan(:rust, [chip]) fails :busy_at(_)
     hill.pass_day(1, [])
   }
 
-  expect hill.plan_all(:rust, [chip]) fails :too_low_at(_)
+  expect hill.add_plan(:rust, [chip]) fails :too_low_at(_)
   expect hill.water.ground[k(20)] > 0
 }
 
@@ -78,7 +78,7 @@ test "a plan is refused for its first move that can't be made, and then changes 
   twig = Move { tool: :twig, spot: k(20) }
   other = Move { tool: :chip, spot: k(4) }
   while hill.cores[k(20)].height() > 20 {
-    hill.plan_all(:rust, [chip])
+    hill.add_plan(:rust, [chip])
     hill.pass_day(1, [])
   }
 
@@ -89,11 +89,11 @@ test "a plan is refused for its first move that can't be made, and then changes 
   expect refusal_of(edit hill, [twig, chip]) == "K20 is in your plan twice."
   expect hill == before
 
-  hill.plan_all(:rust, [twig])
+  hill.add_plan(:rust, [twig])
   expect refusal_of(edit hill, [other, chip]) == "someone is already working at K20 today."
 }
 
 fn refusal_of(edit hill: Hillside, moves: [Move]) -> Text? {
-  hill.plan_all(:rust, moves) catch reason { return reason.message() }
+  hill.add_plan(:rust, moves) catch reason { return reason.message() }
   none
 }

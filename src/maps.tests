@@ -83,7 +83,7 @@ test "a pool's depth is rounded up to a centimetre, and shows as + beyond nine" 
   var hill = Hillside(1)
   shaft = Color.rust.spring
   for day in 1..=7 {
-    hill.plan_all(:rust, [Move { tool: :chip, spot: shaft }])
+    hill.add_plan(:rust, [Move { tool: :chip, spot: shaft }])
     hill.pass_day(day, [:rust])
   }
 
@@ -99,9 +99,9 @@ test "a pool's depth is rounded up to a centimetre, and shows as + beyond nine" 
 
 test "a move's mark shows until dawn, even on a spring, and a spring's hides a twig's" {
   var hill = Hillside(1)
-  hill.plan_all(:jade, [Move { tool: :twig, spot: 0 }])
-  hill.plan_all(:jade, [Move { tool: :chip, spot: 1 }])
-  hill.plan_all(:jade, [Move { tool: :twig, spot: 2 }])
+  hill.add_plan(:jade, [Move { tool: :twig, spot: 0 }])
+  hill.add_plan(:jade, [Move { tool: :chip, spot: 1 }])
+  hill.add_plan(:jade, [Move { tool: :twig, spot: 2 }])
   expect top_marks(hill) == "tct   *   *   *   *   *  "
   hill.pass_day(1, [])
   expect top_marks(hill) == "# *   *   *   *   *   *  "
@@ -115,8 +115,8 @@ fn top_marks(hill: Hillside) -> Text {
 test "a spillway at a spring shows on the map" {
   // These make a hollow at J1, which rust's spring fills until it spills back over the spring.
   var hill = Hillside(1)
-  hill.plan_all(:rust, [Move { tool: :chip, spot: 9 }])
-  hill.plan_all(:rust, [Move { tool: :twig, spot: 9 + width }])
+  hill.add_plan(:rust, [Move { tool: :chip, spot: 9 }])
+  hill.add_plan(:rust, [Move { tool: :twig, spot: 9 + width }])
   hill.pass_day(1, [:rust])
   expect hill.water.spillways().has(Color.rust.spring)
   expect signs_at(draw(hill, :plain), Color.rust.spring) == ".v&"
@@ -128,8 +128,8 @@ test "through a season, the map marks every spillway and every spring, and nothi
     // Each spring gets a dammed hollow beside it now and then.
     if day % 10 == 0 {
       spring = Color.all[day / 10 % 6].spring
-      hill.plan_all(:rust, [Move { tool: :chip, spot: spring - 1 }])
-      hill.plan_all(:rust, [Move { tool: :twig, spot: spring - 1 + width }])
+      hill.add_plan(:rust, [Move { tool: :chip, spot: spring - 1 }])
+      hill.add_plan(:rust, [Move { tool: :twig, spot: spring - 1 + width }])
     }
 
     hill.pass_day(day, Color.all)

@@ -34,7 +34,7 @@ test "the water's account puts each figure beside its own name" {
 test "the score puts the leader first, and each player beside their own spots and effort" {
   var game = Season(1)
   for name in ["ann", "bo"] { _ = game.join(name, players.hash_key(name)) }
-  _ = game.make_moves(players.hash_key("bo"), [Move { tool: :twig, spot: 0 }])
+  _ = game.make_plan(players.hash_key("bo"), [Move { tool: :twig, spot: 0 }])
   for _ in 0..12 { game.pass_day() }
 
   rows = maps.draw(game.hillside, :plain).cut('\n').1 else ""

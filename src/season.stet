@@ -85,7 +85,7 @@ pub fn Season.join(edit self, name: Name, key: KeyHash) -> Player fails Refusal 
 }
 
 // Plans all of the moves or none, for the player with this key. Returns the effort that's left.
-pub fn Season.make_moves(edit self, key: KeyHash, moves: [Move]) -> Effort fails Refusal {
+pub fn Season.make_plan(edit self, key: KeyHash, moves: [Move]) -> Effort fails Refusal {
   // **A plan is made whole, and costs its maker one effort a move, and nobody else anything.**
   claim if succeeds {
     @players.size == (old @players).size and any mover, payer in old @players {
@@ -111,14 +111,14 @@ pub fn Season.make_moves(edit self, key: KeyHash, moves: [Move]) -> Effort fails
   if @is_over() { fail Refusal.season_over }
   effort = @players[seat].effort
   if effort < moves.size { fail Refusal.too_little_effort(moves.size, effort) }
-  @hillside.plan_all(@players[seat].color, moves)
+  @hillside.add_plan(@players[seat].color, moves)
   @players[seat].spend_effort(moves.size)
   @players[seat].effort
 }
 
 // Takes back the move that the player with this key has due at a spot, with the rest of its plan.
 // Returns those moves, and the effort that the player then has.
-pub fn Season.undo_move(edit self, key: KeyHash, spot: Spot) -> (List<Work>, Effort) fails Refusal {
+pub fn Season.undo_plan(edit self, key: KeyHash, spot: Spot) -> (List<Work>, Effort) fails Refusal {
   // **An undo takes back just its sender's plan at that spot, and gives its cost to them alone.**
   claim if succeeds {
     hillside.is_taken_back(spot, result.0, old @hillside.planned, @hillside.planned)
@@ -145,7 +145,7 @@ pub fn Season.undo_move(edit self, key: KeyHash, spot: Spot) -> (List<Work>, Eff
 
   seat = @players.find_where(player => player.has_key(key)) else fail Refusal.not_playing
   if @is_over() { fail Refusal.season_over }
-  undone = @hillside.unplan(@players[seat].color, spot)
+  undone = @hillside.remove_plan(@players[seat].color, spot)
   @players[seat].refund_effort(undone.size)
   (undone, @players[seat].effort)
 }
@@ -245,7 +245,7 @@ pub fn Season.outlook(self, days: Size, trial: Trial?) -> Outlook fails Refusal 
   if @is_over() { fail Refusal.season_over }
 
   var future = copy self
-  if trial is some(tried) { future.hillside.plan_all(tried.player.color, tried.moves) }
+  if trial is some(tried) { future.hillside.add_plan(tried.player.color, tried.moves) }
   spec start = future.hillside
   for passed in 0..min(days, last_day - @day) {
     invariant future.day == @day + passed and future.flowing() == @flowing()

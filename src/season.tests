@@ -11,7 +11,7 @@ fn with_players(number: Int, count: Int) -> Season {
 }
 
 fn Season.make_move(edit self, key: KeyHash, tool: Tool, spot: Spot) -> Effort fails Refusal {
-  @make_moves(key, [Move { tool, spot }])
+  @make_plan(key, [Move { tool, spot }])
 }
 
 test "effort builds up every six days, to ten" {
@@ -123,18 +123,18 @@ test "a game goes on as if the moves and plans that were taken back had never be
       }
       :do(seat, plan) => {
         moves = plan.map(((tool, spot)) => Move { tool, spot })
-        _ = game.make_moves(key_of(seat), moves) catch _ { continue }
+        _ = game.make_plan(key_of(seat), moves) catch _ { continue }
         due.push((seat, moves))
       }
       :undo(seat, spot) => {
         at = due.find_where(
           ((by, moves)) => by == seat and moves.any(move => move.spot == spot)
         ) else {
-          expect game.undo_move(key_of(seat), spot) fails :nothing_due(_)
+          expect game.undo_plan(key_of(seat), spot) fails :nothing_due(_)
           continue
         }
 
-        (undone, effort) = game.undo_move(key_of(seat), spot)
+        (undone, effort) = game.undo_plan(key_of(seat), spot)
         asked = due.remove(at).1
         expect undone.map(work => Move { tool: work.tool, spot: work.spot }) == asked
         paid = due.sum(((by, moves)) => if by == seat { moves.size } else { 0 })

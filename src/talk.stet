@@ -171,17 +171,17 @@ fn Session.run(edit self, edit connection: listener.Connection, command: Command
     :resume(key) => @resume(players.hash_key(key))
     // A single move is a plan of one, and differs from a `do` only in its wording.
     :move(move) => {
-      effort = make_moves(@key else fail Refusal.not_playing, [move]) catch Refusal(reason) {
+      effort = make_plan(@key else fail Refusal.not_playing, [move]) catch Refusal(reason) {
         return "Sorry, {reason.message_for_single_move()}"
       }
 
       "{promise(move)} You have {effort} effort left."
     }
     :do(moves) => {
-      effort = make_moves(@key else fail Refusal.not_playing, moves)
+      effort = make_plan(@key else fail Refusal.not_playing, moves)
       "{moves.map(promise).join("\n")}\nYou have {effort} effort left."
     }
-    :undo(spot) => undo_move(@key else fail Refusal.not_playing, spot)
+    :undo(spot) => undo_plan(@key else fail Refusal.not_playing, spot)
     :forecast(days, moves) => {
       @flush(edit connection)  // so that the replies to earlier lines don't wait for this one
       @look_ahead(days, moves)
@@ -272,14 +272,14 @@ fn Session.become_player(edit self, key: KeyHash) {
 }
 
 // The moves are one change, so no rival, dawn or crash can come between them.
-fn make_moves(key: KeyHash, moves: [Move]) -> Effort {
-  database.change(rules.no_caller(), (state, _) => state.season.make_moves(key, moves))
+fn make_plan(key: KeyHash, moves: [Move]) -> Effort {
+  database.change(rules.no_caller(), (state, _) => state.season.make_plan(key, moves))
 }
 
 // Finding the plan and refunding it are one change, so no dawn or other undo can come between them.
-fn undo_move(key: KeyHash, spot: Spot) -> Text {
+fn undo_plan(key: KeyHash, spot: Spot) -> Text {
   (undone, effort) =
-    database.change(rules.no_caller(), (state, _) => state.season.undo_move(key, spot))
+    database.change(rules.no_caller(), (state, _) => state.season.undo_plan(key, spot))
   lines = undone.map(work => "You won't {describe_move(work.tool, work.spot)}.").join("\n")
   separator = if undone.size == 1 { " " } else { "\n" }
   "{lines}{separator}You have {effort} effort left."

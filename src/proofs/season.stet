@@ -7,7 +7,7 @@ pub fn trial_comes_true(game: Season, days: Size, key: KeyHash, moves: [Move]) -
   claim result
 
   var real = copy game
-  _ = real.make_moves(key, moves) catch _ { return true }
+  _ = real.make_plan(key, moves) catch _ { return true }
   player = game.player_with(key) else return false
   outlook = game.outlook(days, Trial { player, moves }) catch _ { return false }
   hillside_on(outlook.day, real) == outlook.hillside
@@ -28,10 +28,10 @@ pub fn undo_leaves_no_trace(game: Season, key: KeyHash, moves: [Move], named: Si
   claim result
 
   var real = copy game
-  _ = real.make_moves(key, moves) catch _ { return true }
+  _ = real.make_plan(key, moves) catch _ { return true }
   spec plan = real.hillside.planned[game.hillside.planned.size..]
   spot = moves[named].spot
-  (undone, _) = real.undo_move(key, spot) catch _ { return false }
+  (undone, _) = real.undo_plan(key, spot) catch _ { return false }
   proof takes_back_latest(spot, game.hillside.planned, plan, undone, real.hillside.planned)
   real == game and undone.map(work => Move { tool: work.tool, spot: work.spot }) == moves
 }
@@ -51,10 +51,10 @@ pub fn is_refunded_once(take game: Season, key: KeyHash, spot: Spot, is_made: Bo
   if is_made {
     game.pass_day()
   } else {
-    _ = game.undo_move(key, spot) catch _ {}
+    _ = game.undo_plan(key, spot) catch _ {}
   }
 
-  _ = game.undo_move(key, spot) catch _ { return true }
+  _ = game.undo_plan(key, spot) catch _ { return true }
   false
 }
 
@@ -63,7 +63,7 @@ pub fn refund_fits(edit game: Season, key: KeyHash, spot: Spot) {
   proved require game.can_refund_all()
   claim never panics
 
-  _ = game.undo_move(key, spot) catch _ {}
+  _ = game.undo_plan(key, spot) catch _ {}
 }
 
 // Lets the days pass, as the server's clock does.
@@ -96,6 +96,6 @@ fn after_dawn(take hill: Hillside, day: Size, flowing: [Color]) -> Hillside {
 }
 
 fn with_trial(take hill: Hillside, trial: Trial?) -> Hillside fails Refusal {
-  if trial is some(tried) { hill.plan_all(tried.player.color, tried.moves) }
+  if trial is some(tried) { hill.add_plan(tried.player.color, tried.moves) }
   hill
 }
