@@ -31,7 +31,9 @@ pub shared port Crowd = Headcount {
   patrol,
 }
 
-pub type Dismissal = key_overused | silent
+// Why a connection is sent away. The crowd decides on the first two, and the listener on any but
+// the first.
+pub type Dismissal = key_overused | silent | server_full | server_stopping | line_too_long
 
 // What the server is doing for a connection. A watcher counts as watching even while it's answered.
 pub type Activity = watching | answering | waiting

@@ -12,11 +12,12 @@ import ./crowd { Crowd, Presence }
 import ./forecast
 import ./gallery { Gallery, Place }
 import ./grid { Spot }
-import ./hillside { Move, Tool }
+import ./hillside { Move }
 import ./maps
 import ./players { Effort, KeyHash, Name, Player }
 import ./protocol { Command }
 import ./refusal { Refusal }
+import ./replies
 import ./reports
 import ./season { Date, Season, Trial }
 import ./state { database }
@@ -29,9 +30,6 @@ pub const options: listener.Options = listener.Options {
   shutdown_timeout: 4s,
   files_per_connection: 0,
 }
-
-const greeting = "The Overflowing Terraces. Type `help`, or `join NAME` to tend a spring."
-const silent_too_long = "you've been silent too long"
 
 type Session {
   presence: Presence,
@@ -57,7 +55,7 @@ pub fn handle_connection(edit connection: listener.Connection) {
 
 // A connection that's dismissed finishes the command that it has begun, and begins no other.
 fn Session.converse(edit self, edit connection: listener.Connection) {
-  @send(edit connection, greeting)
+  @send(edit connection, replies.greeting)
   var is_queued = false
   while not @is_over and @dismissal() is none {
     // A client that falls behind skips to the latest map, so it needs no outbox.
@@ -90,12 +88,7 @@ fn Session.set_activity(self, activity: crowd.Activity) {
 // that's slow to read them keep its room.
 fn Session.finish(self, edit connection: listener.Connection) {
   dismissal = @dismissal() else return @flush(edit connection)
-  why = match dismissal {
-    :key_overused => "your key is in use on too many connections"
-    :silent => silent_too_long
-  }
-
-  @send(edit connection, "Sorry, {why}. Goodbye.")
+  @send(edit connection, replies.dismissed(dismissal))
   @flush(edit connection)
   connection.mark_idle()
 
@@ -129,9 +122,11 @@ fn Session.next_line(self, edit connection: listener.Connection) -> List<u8>? {
 fn Session.is_staying(self) -> Bool { @watched is not none or @player() is not none }
 
 // Every message ends with an empty line, so that a client can tell where it stops.
+fn framed(message: Str) -> Text { "{message}\n\n" }
+
 fn Session.send(self, edit connection: listener.Connection, message: Str) {
   @set_activity(:answering)
-  tasks.cancel_on_wake(@presence.alarms.stop_writing, () => connection.send("{message}\n\n"))
+  tasks.cancel_on_wake(@presence.alarms.stop_writing, () => connection.send(framed(message)))
 }
 
 fn Session.flush(self, edit connection: listener.Connection) {
@@ -146,11 +141,7 @@ fn Session.respond(edit self, edit connection: listener.Connection, line: [u8]) 
       listener.EndReason(reason) => fail reason
       error.Error(failure) => {
         Log.line("can't save a change: {failure}")
-        if failure.had_no_effect() {
-          "Sorry, the server can't save that now. Try again later."
-        } else {
-          "Sorry, the server can't tell whether that was saved. Check before you repeat it."
-        }
+        if failure.had_no_effect() { replies.not_saved } else { replies.perhaps_saved }
       }
     }
   }
@@ -161,7 +152,8 @@ fn Session.refuse(edit self, reason: Refusal) -> Text {
   // protocol, and its later lines mustn't run.
   is_stranger = reason is :unknown_command and not @has_had_reply
   @is_over = is_stranger or reason is :wrong_key
-  "Sorry, {reason.message()}{if @is_over { " Goodbye." } else { "" }}"
+  message = reason.message()
+  if @is_over { replies.sorry_and_goodbye(message) } else { replies.sorry(message) }
 }
 
 fn Session.run(edit self, edit connection: listener.Connection, command: Command) -> Text {
@@ -172,15 +164,12 @@ fn Session.run(edit self, edit connection: listener.Connection, command: Command
     // A single move is a plan of one, and differs from a `do` only in its wording.
     :move(move) => {
       effort = make_plan(@key else fail Refusal.not_playing, [move]) catch Refusal(reason) {
-        return "Sorry, {reason.message_for_single_move()}"
+        return replies.sorry(reason.message_for_single_move())
       }
 
-      "{promise(move)} You have {effort} effort left."
+      replies.single_move_made(move, effort)
     }
-    :do(moves) => {
-      effort = make_plan(@key else fail Refusal.not_playing, moves)
-      "{moves.map(promise).join("\n")}\nYou have {effort} effort left."
-    }
+    :do(moves) => replies.plan_made(moves, make_plan(@key else fail Refusal.not_playing, moves))
     :undo(spot) => undo_plan(@key else fail Refusal.not_playing, spot)
     :forecast(days, moves) => {
       @flush(edit connection)  // so that the replies to earlier lines don't wait for this one
@@ -191,15 +180,15 @@ fn Session.run(edit self, edit connection: listener.Connection, command: Command
     :watch(false) => {
       @place = none
       @watched = none
-      "You aren't watching."
+      replies.not_watching
     }
     :color(is_on) => {
       @style = if is_on { :ansi } else { :plain }
-      "Maps will be {if is_on { "in color" } else { "plain" }}."
+      replies.style_chosen(@style)
     }
     :quit => {
       @is_over = true
-      "Goodbye."
+      replies.goodbye
     }
   }
 }
@@ -252,17 +241,17 @@ fn Session.join(edit self, name: Name) -> Text {
 
     // The spring may be theirs after all, and without the key nobody could ever tend it.
     Log.line("a join may not have been saved: {failure}")
-    return "Sorry, the server can't tell whether that was saved. To find out, try: resume {key}"
+    return replies.perhaps_joined(key)
   }
 
   @become_player(hash)
-  "{welcome(player)}\nKeep this line, which is the only way back to it: resume {key}"
+  replies.joined(player, key)
 }
 
 fn Session.resume(edit self, key: KeyHash) -> Text {
   player = database.state().season.player_with(key) else fail Refusal.wrong_key
   @become_player(key)
-  welcome(player)
+  replies.welcome(player)
 }
 
 fn Session.become_player(edit self, key: KeyHash) {
@@ -280,35 +269,18 @@ fn make_plan(key: KeyHash, moves: [Move]) -> Effort {
 fn undo_plan(key: KeyHash, spot: Spot) -> Text {
   (undone, effort) =
     database.change(rules.no_caller(), (state, _) => state.season.undo_plan(key, spot))
-  lines = undone.map(work => "You won't {describe_move(work.tool, work.spot)}.").join("\n")
-  separator = if undone.size == 1 { " " } else { "\n" }
-  "{lines}{separator}You have {effort} effort left."
-}
-
-fn promise(move: Move) -> Text { "At dawn you'll {describe_move(move.tool, move.spot)}." }
-
-fn describe_move(tool: Tool, spot: Spot) -> Text {
-  action = match tool {
-    :twig => "lay a twig"
-    :chip => "chip a notch"
-  }
-
-  "{action} at {grid.name(spot)}"
-}
-
-fn welcome(player: Player) -> Text {
-  "Welcome, {player.name}. You tend the {player.color.name} spring ({player.color.letter})."
+  replies.plan_undone(undone, effort)
 }
 
 // The listener calls this whenever a connection ends, unless handle_connection returned normally.
 pub fn send_goodbye(socket: net.Conn, reason: listener.EndReason) {
-  why = match reason {
-    :full => "the server is full"
-    :draining => "the server is stopping"
-    :idle => silent_too_long
-    :too_long => "that line is too long"
+  dismissal: crowd.Dismissal = match reason {
+    :full => :server_full
+    :draining => :server_stopping
+    :idle => :silent
+    :too_long => :line_too_long
     :stopped(_) | :closed | :aborted => return
   }
 
-  _ = Net.write(socket, "Sorry, {why}. Goodbye.\n\n")
+  _ = Net.write(socket, framed(replies.dismissed(dismissal)))
 }
