@@ -1,9 +1,10 @@
 // The open connections, and which of them have to leave.
 import net
 import tasks { Notify }
+import ./gallery { Gallery }
 import ./keyring { Keyring }
 import ./players { KeyHash }
-import ./season { Season }
+import ./season { Date, Season }
 import ./state { database }
 
 // How long a guest may be silent on a full server. It's what the listener allows.
@@ -24,6 +25,9 @@ pub shared port Crowd = Headcount {
   enter,
   leave,
   give_key,
+  watch,
+  stop_watching,
+  watched_date,
   hear,
   set_activity,
   dismissal,
@@ -42,8 +46,12 @@ pub type Activity = watching | answering | waiting
 // its parting time is up.
 pub data Alarms { stop_reading: Notify, stop_writing: Notify }
 
-// No ticket is issued twice, so a cleanup that's repeated can't count anyone out twice.
-pub unique type Presence { pub readonly ticket: Int, pub readonly alarms: Alarms }
+// A connection is known by its ticket. None is issued twice, so a cleanup that's repeated can't
+// take away someone else's key or place.
+pub type Ticket = Int
+
+// However a connection ends, this frees all that it held.
+pub unique type Presence { pub readonly ticket: Ticket, pub readonly alarms: Alarms }
   cleanup Crowd.leave(ticket)
 
 data Parting { reason: Dismissal, deadline: MonotonicTime }
@@ -59,14 +67,18 @@ data Visit {
 
 pub type Headcount {
   capacity: Int,
-  visits: Map<Int, Visit> = Map(),  // By ticket.
+  visits: Map<Ticket, Visit> = Map(),
   keys: Keyring = Keyring(),
-  last_ticket: Int = 0,
+  gallery: Gallery = Gallery(),
+  last_ticket: Ticket = 0,
 }
+  claim every ticket, _ in @visits { ticket <= @last_ticket }
 
 pub fn Headcount.new(capacity: Int) -> Headcount { Headcount { capacity } }
 
 fn Headcount.enter(edit self, socket: net.ConnId, now: MonotonicTime) -> Presence {
+  claim not (old @visits).has(result.ticket)
+
   @last_ticket += 1
   alarms = Alarms { stop_reading: Notify.new(), stop_writing: Notify.new() }
   @visits[@last_ticket] = Visit { socket, alarms, heard_at: now }
@@ -74,27 +86,39 @@ fn Headcount.enter(edit self, socket: net.ConnId, now: MonotonicTime) -> Presenc
   Presence { ticket: @last_ticket, alarms }
 }
 
-fn Headcount.leave(edit self, ticket: Int) {
+fn Headcount.leave(edit self, ticket: Ticket) {
+  claim @watched_date(ticket) is none
+
   _ = @visits.swap_remove(ticket)
   @keys.release(ticket)
+  @gallery.stop_watching(ticket)
 }
 
 // The listener doesn't tell its connections this.
 fn Headcount.is_full(self) -> Bool { @visits.size >= @capacity }
 
-fn Headcount.give_key(edit self, ticket: Int, key: KeyHash, now: MonotonicTime) {
+fn Headcount.give_key(edit self, ticket: Ticket, key: KeyHash, now: MonotonicTime) {
   // A guest who was dismissed while their join was being saved is a player now, and stays.
   @visit(ticket).parting = none
+  @gallery.vacate(ticket)
   if @keys.give(ticket, key) is some(oldest) { @visit(oldest).dismiss(:key_overused, now) }
 }
 
-fn Headcount.visit(self, ticket: Int) -> edit Visit {
+fn Headcount.watch(edit self, ticket: Ticket, date: Date, needs_place: Bool) -> Bool {
+  @gallery.watch(ticket, date, needs_place)
+}
+
+fn Headcount.stop_watching(edit self, ticket: Ticket) { @gallery.stop_watching(ticket) }
+
+fn Headcount.watched_date(self, ticket: Ticket) -> Date? { @gallery.watched_date(ticket) }
+
+fn Headcount.visit(self, ticket: Ticket) -> edit Visit {
   @visits.get(ticket) else panic("that connection has left")
 }
 
-fn Headcount.hear(edit self, ticket: Int, now: MonotonicTime) { @visit(ticket).heard_at = now }
+fn Headcount.hear(edit self, ticket: Ticket, now: MonotonicTime) { @visit(ticket).heard_at = now }
 
-fn Headcount.set_activity(edit self, ticket: Int, activity: Activity) {
+fn Headcount.set_activity(edit self, ticket: Ticket, activity: Activity) {
   @visit(ticket).activity = activity
 }
 
@@ -104,7 +128,7 @@ fn Visit.dismiss(edit self, reason: Dismissal, now: MonotonicTime) {
   patrol_needed.wake_all()
 }
 
-fn Headcount.dismissal(self, ticket: Int) -> Dismissal? { @visits.get(ticket)?.parting?.reason }
+fn Headcount.dismissal(self, ticket: Ticket) -> Dismissal? { @visits.get(ticket)?.parting?.reason }
 
 fn Headcount.needs_patrol(self) -> Bool {
   @is_full() or @visits.any((_, visit) => visit.parting is not none)

@@ -1,42 +1,66 @@
-// The places from which guests watch. A watcher never gives way, so there are only a few, and the
-// rest of the server's room is left for players.
+// Which connections are watching, and which of those hold the places that guests watch from. A
+// watcher never gives way, so there are only a few, and the rest of the room is left for players.
+import ./crowd { Ticket }
+import ./season { Date }
+
 const place_count = 32
 
-pub shared port Gallery = Places { occupy, vacate }
-
-// A place is freed when this is dropped, however its connection ends. No ticket is issued twice,
-// so a cleanup that's repeated can't free someone else's.
-pub unique type Place { ticket: Int } cleanup Gallery.vacate(ticket)
-
-pub type Places { tickets: Set<Int> = Set(), last_ticket: Int = 0 }
+pub type Gallery {
+  watchers: Map<Ticket, Date> = Map(),  // Each has the date of the latest map that it was sent.
+  places: Set<Ticket> = Set(),
+}
   // **No more than 32 places are ever taken.**
-  claim @tickets.size <= 32
-  claim every ticket in @tickets { ticket <= @last_ticket }
+  claim @places.size <= 32
+  // Nobody keeps a place who isn't watching.
+  claim every ticket in @places { @watchers.has(ticket) }
 
-pub fn Places.new() -> Places {
-  claim result.tickets.is_empty()
+pub fn Gallery.new() -> Gallery {
+  claim result.places.is_empty()
 
-  Places {}
+  Gallery {}
 }
 
-fn Places.occupy(edit self) -> Place? {
-  // A free place can always be had, and is nobody else's.
-  claim (result is none) == ((old @tickets).size == 32)
-  claim if result is some(place) { not (old @tickets).has(place.ticket) }
-  claim every ticket: Int {
-    @tickets.has(ticket) == ((old @tickets).has(ticket) or result?.ticket == ticket)
+// Returns none unless the connection is watching.
+pub fn Gallery.watched_date(self, ticket: Ticket) -> Date? { @watchers.get(ticket) }
+
+// Has a connection watch from this date. If it needs a place and can't have one, it stops watching,
+// and this returns false.
+pub fn Gallery.watch(edit self, ticket: Ticket, date: Date, needs_place: Bool) -> Bool {
+  // A free place can always be had, and nobody else gains or loses one.
+  claim result == (not needs_place or (old @places).has(ticket) or (old @places).size < 32)
+  claim @watchers.has(ticket) == result
+  claim every other: Ticket {
+    @places.has(other) == ((old @places).has(other) or (other == ticket and needs_place and result))
   }
 
-  if @tickets.size >= place_count { return none }
-  @last_ticket += 1
-  @tickets.add(@last_ticket)
-  Place { ticket: @last_ticket }
+  if needs_place and not @places.has(ticket) {
+    if @places.size >= place_count {
+      @stop_watching(ticket)
+      return false
+    }
+
+    @places.add(ticket)
+  }
+
+  @watchers[ticket] = date
+  true
 }
 
-fn Places.vacate(edit self, ticket: Int) {
-  claim every other: Int {
-    @tickets.has(other) == ((old @tickets).has(other) and other != ticket)
+pub fn Gallery.stop_watching(edit self, ticket: Ticket) {
+  claim not @watchers.has(ticket)
+  claim every other: Ticket {
+    @places.has(other) == ((old @places).has(other) and other != ticket)
   }
 
-  @tickets.swap_remove(ticket)
+  @places.swap_remove(ticket)
+  _ = @watchers.swap_remove(ticket)
+}
+
+// Frees a connection's place, and lets it go on watching without one.
+pub fn Gallery.vacate(edit self, ticket: Ticket) {
+  claim every other: Ticket {
+    @places.has(other) == ((old @places).has(other) and other != ticket)
+  }
+
+  @places.swap_remove(ticket)
 }

@@ -1,11 +1,11 @@
 // Which connections have each key. A player never gives way to a newcomer, so a key works on only a
 // few, and the rest of the server's room is left for rivals.
+import ./crowd { Ticket }
 import ./players { KeyHash }
 
 const max_holders = 4
 
-// A connection is known by its ticket in the crowd.
-data Hold { ticket: Int, key: KeyHash }
+data Hold { ticket: Ticket, key: KeyHash }
 
 pub type Keyring { holds: List<Hold> = [] }  // From the oldest.
   // **No key is on more than four connections.**
@@ -14,7 +14,7 @@ pub type Keyring { holds: List<Hold> = [] }  // From the oldest.
 pub fn Keyring.new() -> Keyring { Keyring {} }
 
 // Gives a connection this key in place of any other. Returns the connection that loses it.
-pub fn Keyring.give(edit self, ticket: Int, key: KeyHash) -> Int? {
+pub fn Keyring.give(edit self, ticket: Ticket, key: KeyHash) -> Ticket? {
   claim @holds.has(Hold { ticket, key })
   claim if (old @holds).has(Hold { ticket, key }) {
     result is none and @holds == old @holds
@@ -36,7 +36,7 @@ pub fn Keyring.give(edit self, ticket: Int, key: KeyHash) -> Int? {
   @holds.remove(oldest).ticket
 }
 
-pub fn Keyring.release(edit self, ticket: Int) {
+pub fn Keyring.release(edit self, ticket: Ticket) {
   claim every hold: Hold {
     @holds.has(hold) == ((old @holds).has(hold) and hold.ticket != ticket)
   }
@@ -44,6 +44,6 @@ pub fn Keyring.release(edit self, ticket: Int) {
   @holds.retain(hold => hold.ticket != ticket)
 }
 
-pub fn Keyring.key_of(self, ticket: Int) -> KeyHash? {
+pub fn Keyring.key_of(self, ticket: Ticket) -> KeyHash? {
   @holds.first_where(hold => hold.ticket == ticket)?.key
 }

@@ -9,7 +9,6 @@ import server/listener
 import server/saved_state
 import ./crowd { Crowd, Headcount }
 import ./days
-import ./gallery { Gallery, Places }
 import ./state { database }
 import ./talk
 
@@ -40,7 +39,7 @@ fn run(limits: listener.Options) {
   system.private_file_modes()  // so that this machine's other users can't read what it saves
   options = cli.read<Options>("terraces")
   folder: Path = options.data?.path() else "data"
-  with saved_state.Store = database.open_in(folder, saved_state.Options {}), Gallery = Places() {
+  with saved_state.Store = database.open_in(folder, saved_state.Options {}) {
     with Crowd = Headcount(limits.effective_max_connections()) {
       database.upkeep().run(() => serve(options, limits))
     }

@@ -10,7 +10,6 @@ import server/rules
 import server/saved_state
 import ./crowd { Crowd, Presence }
 import ./forecast
-import ./gallery { Gallery, Place }
 import ./grid { Spot }
 import ./hillside { Move }
 import ./maps
@@ -35,13 +34,9 @@ type Session {
   presence: Presence,
   key: KeyHash? = none,
   style: maps.Style = :plain,
-  watched: Date? = none,  // The date of the latest map that was sent, while the client is watching.
-  place: Place? = none,   // A guest needs one to watch, and a player doesn't.
   has_had_reply: Bool = false,
   is_over: Bool = false,
 }
-  // Nobody keeps a place who isn't watching.
-  claim @place is none or @watched is not none
 
 pub fn handle_connection(edit connection: listener.Connection) {
   var session = Session { presence: Crowd.enter(connection.socket, Clock.monotonic()) }
@@ -59,7 +54,7 @@ fn Session.converse(edit self, edit connection: listener.Connection) {
   var is_queued = false
   while not @is_over and @dismissal() is none {
     // A client that falls behind skips to the latest map, so it needs no outbox.
-    if @watched is some(date) and date != database.state().season.date() {
+    if @watched() is some(date) and date != database.state().season.date() {
       map = @watch() catch reason { @refuse(reason) }
       @send(edit connection, map)
       if @dismissal() is not none { return }
@@ -81,7 +76,7 @@ fn Session.converse(edit self, edit connection: listener.Connection) {
 }
 
 fn Session.set_activity(self, activity: crowd.Activity) {
-  Crowd.set_activity(@presence.ticket, if @watched is none { activity } else { :watching })
+  Crowd.set_activity(@presence.ticket, if @watched() is none { activity } else { :watching })
 }
 
 // Sends the last replies while the connection still counts, since the listener would let a client
@@ -95,6 +90,8 @@ fn Session.finish(self, edit connection: listener.Connection) {
   // After a normal end, the listener would wait longer for the client.
   fail listener.EndReason.closed
 }
+
+fn Session.watched(self) -> Date? { Crowd.watched_date(@presence.ticket) }
 
 fn Session.dismissal(self) -> crowd.Dismissal? { Crowd.dismissal(@presence.ticket) }
 
@@ -110,7 +107,7 @@ fn Session.next_line(self, edit connection: listener.Connection) -> List<u8>? {
 
   if not is_staying { return connection.read_line(max_line_size) }
 
-  date = @watched else database.state().season.date()
+  date = @watched() else database.state().season.date()
   dawn = database.watch(state => state.season.date() != date) catch e {
     Log.line("can't watch for the next day: {e}")
     fail listener.EndReason.aborted
@@ -119,7 +116,7 @@ fn Session.next_line(self, edit connection: listener.Connection) -> List<u8>? {
   connection.read_line_or(max_line_size, dawn.key, () => dawn.is_due())
 }
 
-fn Session.is_staying(self) -> Bool { @watched is not none or @player() is not none }
+fn Session.is_staying(self) -> Bool { @watched() is not none or @player() is not none }
 
 // Every message ends with an empty line, so that a client can tell where it stops.
 fn framed(message: Str) -> Text { "{message}\n\n" }
@@ -178,8 +175,7 @@ fn Session.run(edit self, edit connection: listener.Connection, command: Command
     :query(query) => reports.answer(database.state().season, query, @style)
     :watch(true) => @watch()
     :watch(false) => {
-      @place = none
-      @watched = none
+      Crowd.stop_watching(@presence.ticket)
       replies.not_watching
     }
     :color(is_on) => {
@@ -195,14 +191,12 @@ fn Session.run(edit self, edit connection: listener.Connection, command: Command
 
 // Returns today's map, and waits for the next. This runs at each dawn too, since a player who's
 // watching becomes a guest when the next season opens.
-fn Session.watch(edit self) -> Text fails Refusal {
-  if @place is none and @player() is none {
-    @watched = none
-    @place = Gallery.occupy() else fail Refusal.no_free_place
+fn Session.watch(self) -> Text fails Refusal {
+  state = database.state()
+  if not Crowd.watch(@presence.ticket, state.season.date(), @player() is none) {
+    fail Refusal.no_free_place
   }
 
-  state = database.state()
-  @watched = state.season.date()
   reports.answer(state.season, :map, @style)
 }
 
@@ -257,7 +251,6 @@ fn Session.resume(edit self, key: KeyHash) -> Text {
 fn Session.become_player(edit self, key: KeyHash) {
   Crowd.give_key(@presence.ticket, key, Clock.monotonic())
   @key = key
-  @place = none
 }
 
 // The moves are one change, so no rival, dawn or crash can come between them.
