@@ -1,58 +1,63 @@
-// The open connections, and which of them have to leave.
+// The open connections: who each one is, and which have to leave.
+//
+// Players and watchers keep their room, so keyring.stet and gallery.stet limit how many there are.
+// Other guests give way to them. The listener sends away those who are idle, as `Role` tells it to,
+// and the patrol here sends away those whose backlog hides their silence from the listener.
 import net
 import tasks { Notify }
+import server/listener
 import ./gallery { Gallery }
 import ./keyring { Keyring }
 import ./players { KeyHash }
 import ./season { Date, Season }
 import ./state { database }
 
-// How long a guest may be silent on a full server. It's what the listener allows.
-const guest_silence = 5s
+// A player tends a spring this season, whether or not they watch. Everyone else is a guest. It's a
+// slow game, so only a guest who isn't watching is ever sent away for being silent. On a full
+// server that takes 5 to 10 seconds.
+pub table Role   | idle_timeout: Duration | evict_when_full: listener.EvictionPolicy {
+  player         | forever                | :never
+  watching_guest | forever                | :never
+  plain_guest    | 30m                    | :any_idle
+}
 
-// The listener evicts an idle guest when a newcomer needs the room, but counts their silence from
-// when they caught up with their replies. A guest who did so this long ago is left to it, and still
-// gives way within 10 seconds of their last line.
-const settling_time = 3s
+pub fn Role.gives_way(self) -> Bool { @evict_when_full is not :never }
 
-// How long a connection that's dismissed has to read its last replies and its goodbye.
-const parting_time = 1500ms
-
-const patrol_interval = 250ms
-const patrol_needed = Notify.new()
+// Why a connection is sent away. Only the first two are ever decided here, and not by the listener.
+pub type Dismissal = key_overused | silent | server_full | server_stopping | line_too_long
 
 pub shared port Crowd = Headcount {
   enter,
   leave,
+  role,
   give_key,
+  key_of,
   watch,
   stop_watching,
   watched_date,
+  dismissal,
   hear,
   set_activity,
-  dismissal,
   needs_patrol,
   patrol,
 }
 
-// Why a connection is sent away. The crowd decides on the first two, and the listener on any but
-// the first.
-pub type Dismissal = key_overused | silent | server_full | server_stopping | line_too_long
-
-// What the server is doing for a connection. A watcher counts as watching even while it's answered.
-pub type Activity = watching | answering | waiting
-
-// These end a connection's waits for its client: the first when it's dismissed, and the second once
-// its parting time is up.
-pub data Alarms { stop_reading: Notify, stop_writing: Notify }
+// ## Coming and going
 
 // A connection is known by its ticket. None is issued twice, so a cleanup that's repeated can't
 // take away someone else's key or place.
 pub type Ticket = Int
 
-// However a connection ends, this frees all that it held.
+// These end a connection's waits for its client: the first when it's dismissed, and the second once
+// its parting time is up.
+pub data Alarms { stop_reading: Notify, stop_writing: Notify }
+
+// However a connection ends, dropping this frees all that it held.
 pub unique type Presence { pub readonly ticket: Ticket, pub readonly alarms: Alarms }
   cleanup Crowd.leave(ticket)
+
+// What the server is doing for a connection.
+pub type Activity = answering | waiting
 
 data Parting { reason: Dismissal, deadline: MonotonicTime }
 
@@ -94,8 +99,20 @@ fn Headcount.leave(edit self, ticket: Ticket) {
   @gallery.stop_watching(ticket)
 }
 
+fn Headcount.visit(self, ticket: Ticket) -> edit Visit {
+  @visits.get(ticket) else panic("that connection has left")
+}
+
 // The listener doesn't tell its connections this.
 fn Headcount.is_full(self) -> Bool { @visits.size >= @capacity }
+
+// ## Who each connection is
+
+// This is worked out afresh each time, since a connection can outlive its key's season.
+fn Headcount.role(self, ticket: Ticket, game: Season) -> Role {
+  if @key_of(ticket) is some(key) and game.player_with(key) is not none { return :player }
+  if @watched_date(ticket) is none { :plain_guest } else { :watching_guest }
+}
 
 fn Headcount.give_key(edit self, ticket: Ticket, key: KeyHash, now: MonotonicTime) {
   // A guest who was dismissed while their join was being saved is a player now, and stays.
@@ -104,23 +121,32 @@ fn Headcount.give_key(edit self, ticket: Ticket, key: KeyHash, now: MonotonicTim
   if @keys.give(ticket, key) is some(oldest) { @visit(oldest).dismiss(:key_overused, now) }
 }
 
-fn Headcount.watch(edit self, ticket: Ticket, date: Date, needs_place: Bool) -> Bool {
-  @gallery.watch(ticket, date, needs_place)
+fn Headcount.key_of(self, ticket: Ticket) -> KeyHash? { @keys.key_of(ticket) }
+
+// Has a connection watch from today. Returns false for a guest who can't have a place.
+fn Headcount.watch(edit self, ticket: Ticket, game: Season) -> Bool {
+  @gallery.watch(ticket, game.date(), needs_place: @role(ticket, game) is not :player)
 }
 
 fn Headcount.stop_watching(edit self, ticket: Ticket) { @gallery.stop_watching(ticket) }
 
 fn Headcount.watched_date(self, ticket: Ticket) -> Date? { @gallery.watched_date(ticket) }
 
-fn Headcount.visit(self, ticket: Ticket) -> edit Visit {
-  @visits.get(ticket) else panic("that connection has left")
-}
+// ## Who has to leave
 
-fn Headcount.hear(edit self, ticket: Ticket, now: MonotonicTime) { @visit(ticket).heard_at = now }
+// How long a guest may be silent on a full server. It's what the listener allows.
+const guest_silence = 5s
 
-fn Headcount.set_activity(edit self, ticket: Ticket, activity: Activity) {
-  @visit(ticket).activity = activity
-}
+// The listener evicts an idle guest when a newcomer needs the room, but counts their silence from
+// when they caught up with their replies. A guest who did so this long ago is left to it, and still
+// gives way within 10 seconds of their last line.
+const settling_time = 3s
+
+// How long a connection that's dismissed has to read its last replies and its goodbye.
+const parting_time = 1500ms
+
+const patrol_interval = 250ms
+const patrol_needed = Notify.new()
 
 fn Visit.dismiss(edit self, reason: Dismissal, now: MonotonicTime) {
   @parting = Parting { reason, deadline: now + parting_time }
@@ -130,8 +156,10 @@ fn Visit.dismiss(edit self, reason: Dismissal, now: MonotonicTime) {
 
 fn Headcount.dismissal(self, ticket: Ticket) -> Dismissal? { @visits.get(ticket)?.parting?.reason }
 
-fn Headcount.needs_patrol(self) -> Bool {
-  @is_full() or @visits.any((_, visit) => visit.parting is not none)
+fn Headcount.hear(edit self, ticket: Ticket, now: MonotonicTime) { @visit(ticket).heard_at = now }
+
+fn Headcount.set_activity(edit self, ticket: Ticket, activity: Activity) {
+  @visit(ticket).activity = activity
 }
 
 // Whether a guest has been silent too long, and has a backlog that shields them from the listener.
@@ -139,12 +167,17 @@ fn Visit.is_overdue(self, now: MonotonicTime) -> Bool {
   now - @heard_at >= guest_silence and @behind_at is some(time) and now - time < settling_time
 }
 
+fn Headcount.needs_patrol(self) -> Bool {
+  @is_full() or @visits.any((_, visit) => visit.parting is not none)
+}
+
 // All the overdue guests go together, since several players may be waiting.
 fn Headcount.patrol(edit self, game: Season, now: MonotonicTime) {
   is_full = @is_full()
-  for ticket, edit visit in @visits {
-    is_player = @keys.key_of(ticket) is some(key) and game.player_with(key) is not none
-    if is_full and not is_player and visit.activity is not :watching and visit.parting is none {
+  for ticket in @visits.keys() {
+    gives_way = is_full and @role(ticket, game).gives_way()
+    edit visit = @visit(ticket)
+    if gives_way and visit.parting is none {
       if visit.activity is :answering or Net.unacked_bytes(visit.socket) > 0 {
         visit.behind_at = now
       }

@@ -8,31 +8,32 @@ import tasks
 import server/listener
 import server/rules
 import server/saved_state
-import ./crowd { Crowd, Presence }
+import ./crowd { Crowd, Presence, Role }
 import ./forecast
 import ./grid { Spot }
 import ./hillside { Move }
 import ./maps
-import ./players { Effort, KeyHash, Name, Player }
+import ./players { Effort, KeyHash, Name }
 import ./protocol { Command }
 import ./refusal { Refusal }
 import ./replies
 import ./reports
-import ./season { Date, Season, Trial }
+import ./season { Date, Trial }
 import ./state { database }
 
 const max_line_size = 256
 
 pub const options: listener.Options = listener.Options {
-  idle_timeout: 30m,
+  idle_timeout: Role.plain_guest.idle_timeout,
   request_read_timeout: 1m,
   shutdown_timeout: 4s,
+  // A connection opens no file besides its socket. The default allows for one, which would halve
+  // the room that a limit on open files leaves.
   files_per_connection: 0,
 }
 
 type Session {
   presence: Presence,
-  key: KeyHash? = none,
   style: maps.Style = :plain,
   has_had_reply: Bool = false,
   is_over: Bool = false,
@@ -76,7 +77,7 @@ fn Session.converse(edit self, edit connection: listener.Connection) {
 }
 
 fn Session.set_activity(self, activity: crowd.Activity) {
-  Crowd.set_activity(@presence.ticket, if @watched() is none { activity } else { :watching })
+  Crowd.set_activity(@presence.ticket, activity)
 }
 
 // Sends the last replies while the connection still counts, since the listener would let a client
@@ -98,14 +99,12 @@ fn Session.dismissal(self) -> crowd.Dismissal? { Crowd.dismissal(@presence.ticke
 // Returns none if a day dawns first, when a watcher is due a map and a player's key may have
 // expired.
 fn Session.next_line(self, edit connection: listener.Connection) -> List<u8>? {
-  // It's a slow game, so only a guest who isn't watching is sent away for being silent. A full
-  // server does that after 5 to 10 seconds, to make room for a newcomer.
-  is_staying = @is_staying()
-  connection.idle_timeout = if is_staying { forever } else { options.idle_timeout }
-  connection.evict_when_full = if is_staying { :never } else { :any_idle }
+  role = @role()
+  connection.idle_timeout = role.idle_timeout
+  connection.evict_when_full = role.evict_when_full
   connection.mark_idle()  // A shutdown doesn't wait for a connection that is between requests.
 
-  if not is_staying { return connection.read_line(max_line_size) }
+  if role is :plain_guest { return connection.read_line(max_line_size) }
 
   date = @watched() else database.state().season.date()
   dawn = database.watch(state => state.season.date() != date) catch e {
@@ -116,7 +115,7 @@ fn Session.next_line(self, edit connection: listener.Connection) -> List<u8>? {
   connection.read_line_or(max_line_size, dawn.key, () => dawn.is_due())
 }
 
-fn Session.is_staying(self) -> Bool { @watched() is not none or @player() is not none }
+fn Session.role(self) -> Role { Crowd.role(@presence.ticket, database.state().season) }
 
 // Every message ends with an empty line, so that a client can tell where it stops.
 fn framed(message: Str) -> Text { "{message}\n\n" }
@@ -154,23 +153,25 @@ fn Session.refuse(edit self, reason: Refusal) -> Text {
 }
 
 fn Session.run(edit self, edit connection: listener.Connection, command: Command) -> Text {
+  // This is read before any wait, so a connection that loses its key still finishes the command.
+  key = Crowd.key_of(@presence.ticket)
   match command {
     :help => protocol.help
     :join(name) => @join(name)
-    :resume(key) => @resume(players.hash_key(key))
+    :resume(given) => @resume(players.hash_key(given))
     // A single move is a plan of one, and differs from a `do` only in its wording.
     :move(move) => {
-      effort = make_plan(@key else fail Refusal.not_playing, [move]) catch Refusal(reason) {
+      effort = make_plan(key else fail Refusal.not_playing, [move]) catch Refusal(reason) {
         return replies.sorry(reason.message_for_single_move())
       }
 
       replies.single_move_made(move, effort)
     }
-    :do(moves) => replies.plan_made(moves, make_plan(@key else fail Refusal.not_playing, moves))
-    :undo(spot) => undo_plan(@key else fail Refusal.not_playing, spot)
+    :do(moves) => replies.plan_made(moves, make_plan(key else fail Refusal.not_playing, moves))
+    :undo(spot) => undo_plan(key else fail Refusal.not_playing, spot)
     :forecast(days, moves) => {
       @flush(edit connection)  // so that the replies to earlier lines don't wait for this one
-      @look_ahead(days, moves)
+      @look_ahead(key, days, moves)
     }
     :query(query) => reports.answer(database.state().season, query, @style)
     :watch(true) => @watch()
@@ -193,15 +194,12 @@ fn Session.run(edit self, edit connection: listener.Connection, command: Command
 // watching becomes a guest when the next season opens.
 fn Session.watch(self) -> Text fails Refusal {
   state = database.state()
-  if not Crowd.watch(@presence.ticket, state.season.date(), @player() is none) {
-    fail Refusal.no_free_place
-  }
-
+  if not Crowd.watch(@presence.ticket, state.season) { fail Refusal.no_free_place }
   reports.answer(state.season, :map, @style)
 }
 
 // A forecast is long work, so it's done where dawns and other clients needn't wait for it.
-fn Session.look_ahead(self, days: Size, moves: [Move]) -> Text {
+fn Session.look_ahead(self, key: KeyHash?, days: Size, moves: [Move]) -> Text {
   // **Trying never changes the game.**
   claim never uses saved_state.Store except [saved_state.Database.state]
 
@@ -209,7 +207,8 @@ fn Session.look_ahead(self, days: Size, moves: [Move]) -> Text {
   trial = if moves.is_empty() {
     none
   } else {
-    Trial { player: @player_in(state.season) else fail Refusal.not_playing, moves }
+    player = state.season.player_with(key else fail Refusal.not_playing)
+    Trial { player: player else fail Refusal.not_playing, moves }
   }
 
   // There's no answer only if a shutdown cancels the work.
@@ -218,13 +217,8 @@ fn Session.look_ahead(self, days: Size, moves: [Move]) -> Text {
     else fail listener.EndReason.draining
 }
 
-// The key is looked up for each command, since a connection can outlive it.
-fn Session.player(self) -> Player? { @player_in(database.state().season) }
-
-fn Session.player_in(self, game: Season) -> Player? { game.player_with(try @key) }
-
-fn Session.join(edit self, name: Name) -> Text {
-  if @player() is not none { fail Refusal.already_playing }
+fn Session.join(self, name: Name) -> Text {
+  if @role() is :player { fail Refusal.already_playing }
   key = codec.hex(Random.bytes(16))
   hash = players.hash_key(key)
   player = database.change(
@@ -242,15 +236,14 @@ fn Session.join(edit self, name: Name) -> Text {
   replies.joined(player, key)
 }
 
-fn Session.resume(edit self, key: KeyHash) -> Text {
+fn Session.resume(self, key: KeyHash) -> Text {
   player = database.state().season.player_with(key) else fail Refusal.wrong_key
   @become_player(key)
   replies.welcome(player)
 }
 
-fn Session.become_player(edit self, key: KeyHash) {
+fn Session.become_player(self, key: KeyHash) {
   Crowd.give_key(@presence.ticket, key, Clock.monotonic())
-  @key = key
 }
 
 // The moves are one change, so no rival, dawn or crash can come between them.
