@@ -1,6 +1,6 @@
 // The hillside's clock. It only runs while the server does.
 import tasks
-import server/rules
+import ./changes
 import ./state { database }
 
 // Returns when it's canceled.
@@ -10,9 +10,7 @@ pub fn keep_passing(day_length: Duration) {
     if tasks.sleep(day_length) is not :woke { return }
 
     // A day that fails is left out, so the game waits and players can still look at it.
-    tasks.isolated(
-      () => database.change(rules.no_caller(), (state, _) => state.season.pass_day())
-    ) catch e {
+    tasks.isolated(() => changes.pass_day()) catch e {
       if not tasks.is_canceled() { Log.line("a day may not have been saved: {e}") }
     }
   }
