@@ -41,143 +41,6 @@ pub type Water {
   // **Water never runs uphill.**
   claim are_downhill(@ground, @depth, @runs)
 
-// Nothing that touches standing water is lower than its surface.
-spec fn is_at_rest(ground: Heights, depth: Depths) -> Bool {
-  every a in 0..cell_count {
-    every b in 0..cell_count {
-      if depth[a] > 0 and touches(a, b) { ground[a] + depth[a] <= ground[b] + depth[b] }
-    }
-  }
-}
-
-// This goes by the levels at the end of the day, when a pool may have risen to meet its inflow.
-spec fn are_downhill(ground: Heights, depth: Depths, runs: [Run]) -> Bool {
-  every run in runs {
-    touches(run.from, run.to)
-      and ground[run.from] + depth[run.from] >= ground[run.to] + depth[run.to]
-  }
-}
-
-// Whether each run takes some water from a wet cell onto lower ground, in the direction it names.
-pub spec fn are_real(runs: [Run], ground: Heights, is_wet: [Bool; cell_count]) -> Bool {
-  every run in runs {
-    run.litres > 0
-      and is_wet[run.from]
-      and ground[run.from] > ground[run.to]
-      and neighbor(run.from, run.direction) == run.to
-  }
-}
-
-spec fn into_river(runs: [Run]) -> Int {
-  runs.sum(run => if run.to >= grid.spot_count { run.litres } else { 0 })
-}
-
-// An area is whole if it has all of each body of water, or none. A pool with its spillways is one.
-spec fn splits_no_body(
-  area: [Cell],
-  ground: Heights,
-  depth: Depths,
-  is_wet: [Bool; cell_count],
-) -> Bool {
-  every a in 0..cell_count {
-    every b in 0..cell_count {
-      if touches(a, b)
-          and is_wet[a]
-          and is_wet[b]
-          and ground[a] + depth[a] == ground[b] + depth[b] {
-        area.has(a) == area.has(b)
-      }
-    }
-  }
-}
-
-pub spec fn Water.is_whole(self, area: [Cell]) -> Bool {
-  splits_no_body(area, @ground, @depth, @is_wet)
-}
-
-spec fn within(area: [Cell], litres: Depths) -> Int {
-  opaque
-  range_list(0, cell_count).sum(cell => share_of(area, litres, cell))
-}
-
-spec fn share_of(area: [Cell], litres: Depths, cell: Int) -> Int {
-  if 0 <= cell < cell_count and area.has(cell) { litres[cell] } else { 0 }
-}
-
-// What ran into an area, less what ran out of it. The river keeps nothing.
-spec fn net_inflow(area: [Cell], runs: [Run]) -> Int {
-  runs.sum(
-    run => (if area.has(run.to) and run.to < grid.spot_count { run.litres } else { 0 })
-      - if area.has(run.from) { run.litres } else { 0 }
-  )
-}
-
-// Whether an area is on the hillside, and each step out of it is onto ground above its water.
-spec fn Water.is_below_its_rim(self, area: [Cell]) -> Bool {
-  every cell in area {
-    cell < grid.spot_count and every rim in 0..cell_count {
-      if touches(cell, rim) and not area.has(rim) { @ground[cell] + @depth[cell] < @ground[rim] }
-    }
-  }
-}
-
-// Whether no water from elsewhere ran into an area, or joined its own, on the latest day.
-pub spec fn Water.is_cut_off(self, area: [Cell]) -> Bool {
-  @is_whole(area) and none_enters(area, @runs)
-}
-
-spec fn none_enters(area: [Cell], runs: [Run]) -> Bool {
-  every run in runs {
-    if area.has(run.to) { area.has(run.from) }
-  }
-}
-
-spec fn Water.held_in(self, area: [Cell]) -> Int { within(area, @depth) + within(area, @swell) }
-
-// What a day's evaporation leaves in the cells of an area that are numbered below `end`.
-spec fn Water.kept_below(self, end: Int, area: [Cell]) -> Int {
-  range_list(0, end)
-    .sum(cell => max(share_of(area, @depth, cell) + share_of(area, @swell, cell) - evaporation, 0))
-}
-
-spec fn given_to(area: [Cell], sources: [Source]) -> Int {
-  sources.sum(source => if area.has(source.spot) { source.litres } else { 0 })
-}
-
-spec fn Water.evaporation_below(self, end: Int) -> Int {
-  range_list(0, end)
-    .sum(cell => min((@depth.get(cell) else 0) + (@swell.get(cell) else 0), evaporation))
-}
-
-pub proof fn joined_pools_share_one_level(water: Water, a: Cell, b: Cell) {
-  require touches(a, b), water.depth[a] > 0, water.depth[b] > 0
-  claim water.level(a) == water.level(b)
-}
-
-// Whether a run fell away from the level of the pool that covers `pooled`. A spill is recorded from
-// the rim that it crosses, so it doesn't start at a cell that has any depth.
-fn Water.is_spill(self, run: Run, pooled: Cell) -> Bool {
-  @runs.has(run)
-    and @depth[pooled] > 0
-    and @level(pooled) == @level(run.from)
-    and @level(run.from) > @level(run.to)
-}
-
-// A pool that spills stands exactly as high as the rim that it crosses. Every other way from the
-// pool to somewhere lower, however long, is over ground that's at least as high.
-pub proof fn a_pool_spills_only_at_its_lowest_outlet(water: Water, spill: Run, way: [Cell]) {
-  require grid.is_path(way), water.is_spill(spill, way[0])
-  claim water.level(way[0]) == water.ground[spill.from]
-  claim if way.any(cell => water.level(cell) < water.level(way[0])) {
-    way.any(cell => water.ground[cell] >= water.ground[spill.from])
-  }
-
-  // A way that stays below the rim never leaves the pool.
-  if way.all(cell => water.ground[cell] < water.ground[spill.from]) {
-    prove every at in 0..way.size { water.level(way[at]) == water.level(way[0]) }
-  }
-}
-
 pub Water is store.Row
 
 pub fn Water.new(ground: Heights) -> Water { Water { ground } }
@@ -291,12 +154,6 @@ pub fn Water.bodies(self) -> List<List<Cell>> {
 
   bodies.sort_by(body => -@level(body[0]))
   bodies
-}
-
-pub spec fn Water.is_body(self, cells: [Cell]) -> Bool {
-  cells.size > 0 and grid.is_connected(cells) and @is_whole(cells) and every cell in cells {
-    @is_wet[cell] and @ground[cell] + @depth[cell] == @ground[cells[0]] + @depth[cells[0]]
-  }
 }
 
 // Returns the rim cells over which a pool spilled on the latest day.
@@ -438,36 +295,6 @@ fn held_by_neighbors(ground: Heights, depth: Depths, cell: Cell) -> Litres {
 }
 
 fn Flow.level(self, cell: Cell) -> Int { @ground[cell] + @depth[cell] }
-
-spec fn Flow.total(self) -> Int { @depth.sum() + @loose.sum() + @drained }
-
-spec fn Flow.is_sound(self) -> Bool {
-  is_at_rest(@ground, @depth)
-    and are_downhill(@ground, @depth, @runs)
-    and are_real(@runs, @ground, @is_wet)
-    and @drained == into_river(@runs)
-    and every cell in 0..cell_count { @is_wet[cell] or @depth[cell] + @loose[cell] == 0 }
-}
-
-spec fn Flow.goes_down(self, step: Step) -> Bool {
-  neighbor(step.from, step.direction) == step.to
-    and touches(step.from, step.to)
-    and @level(step.to) < @level(step.from)
-}
-
-// Whether these are different cells at one level, and all that surrounds them is higher.
-spec fn Flow.is_hollow(self, flat: [Cell]) -> Bool {
-  flat.size > 0
-    and (every i in 0..flat.size {
-      every j in 0..i { flat[i] != flat[j] }
-    })
-    and (every cell in flat { @level(cell) == @level(flat[0]) })
-    and every cell in flat {
-      every next in 0..cell_count {
-        if touches(cell, next) { flat.has(next) or @level(next) > @level(cell) }
-      }
-    }
-}
 
 fn Flow.pour(edit self, cell: Cell, litres: Litres) {
   claim @total() == (old self).total() + litres
