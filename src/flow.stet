@@ -100,6 +100,8 @@ pub fn Water.next_day(self, ground: Heights, sources: [Source]) -> Water {
 // A cell with loose water, and its level when that arrived.
 data Waiting { cell: Cell, level: Int }
 
+// Whether `a` moves before `b`. The cells are swapped so that, at one level, the lower number goes
+// first. Ties are then settled by the map, from its top left, and not by the order of arrival.
 fn is_higher(a: Waiting, b: Waiting) -> Bool { (a.level, b.cell) > (b.level, a.cell) }
 
 data Step { from: Cell, direction: Direction, to: Cell }
@@ -405,7 +407,7 @@ fn divide(litres: Litres, count: Size) -> List<Litres> {
 }
 
 // Raises a flat that has no outlet, with all the water that was loose on it. It stops at the lowest
-// rim, and what's left then waits its turn again.
+// rim.
 fn Flow.fill(edit self, flat: [Cell], litres: Litres) {
   proved require @is_sound(), @is_hollow(flat), every cell in flat { @is_wet[cell] }
   claim (@loose.sum(), @energy(), @waiting.size)
@@ -442,6 +444,9 @@ fn Flow.fill(edit self, flat: [Cell], litres: Litres) {
   }
 
   prove @is_sound()
+
+  // A flat that rose may have reached a rim, so what's left gets another turn. If it didn't rise,
+  // there's too little to raise it, and more turns would go on forever. That stays as its swell.
   left = litres - rise * flat.size
   if rise > 0 { @pour(flat[0], left) } else { @put_down(flat[0], left) }
 }

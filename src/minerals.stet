@@ -202,7 +202,7 @@ fn falls_by_cell(today: Water) -> Map<Cell, List<Run>> {
     falls.size > 0 and every run in falls { run.to == cell and today.runs.has(run) }
   }
 
-  today.runs.filter(run => today.level(run.from) > today.level(run.to)).group_by(run => run.to)
+  today.runs.filter(run => today.has_fallen(run)).group_by(run => run.to)
 }
 
 fn fresh_tint(color: Color) -> Minerals {

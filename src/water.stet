@@ -43,6 +43,10 @@ pub fn Water.held_at(self, cell: Cell) -> Litres { @depth[cell] + @swell[cell] }
 
 pub fn Water.stored(self) -> Litres { @depth.sum() + @swell.sum() }
 
+// Whether a run ended below the level that it left. A run into a pool that then rose to meet it
+// doesn't count, since that water may have come back the same way.
+pub fn Water.has_fallen(self, run: Run) -> Bool { @level(run.from) > @level(run.to) }
+
 // Returns the bodies of water, from the highest to the lowest. A body is wet cells that touch at
 // one level, such as a pool with its spillways, or one step of a stream.
 pub fn Water.bodies(self) -> List<List<Cell>> {
@@ -64,7 +68,7 @@ pub fn Water.bodies(self) -> List<List<Cell>> {
 pub fn Water.spillways(self) -> Set<Cell> {
   pools = @bodies().filter(body => body.any(cell => @depth[cell] > 0))
   in_pools = Set.of(pools.flat_map(pool => pool))
-  spills = @runs.filter(run => in_pools.has(run.from) and @level(run.to) < @level(run.from))
+  spills = @runs.filter(run => in_pools.has(run.from) and @has_fallen(run))
   Set.of(spills.map(run => run.from))
 }
 
@@ -73,8 +77,7 @@ pub type Fall = Int where it > 0
 // The water that falls from a cell, which way most of it goes, and how far it falls there.
 pub data Current { litres: Litres, direction: Direction, fall: Fall }
 
-// Returns each cell's current. There's none where it's dry or where water stands. A run into a pool
-// that then rose to meet it isn't part of one, since that water may have come back the same way.
+// Returns each cell's current. There's none where it's dry or where water stands.
 pub fn Water.currents(self) -> List<Current?> {
   // **A current points the way that some water went, and that's downhill.**
   claim result.size == cell_count and every cell, current in result {
@@ -85,7 +88,7 @@ pub fn Water.currents(self) -> List<Current?> {
     }
   }
 
-  falls = @runs.filter(run => @level(run.from) > @level(run.to)).group_by(run => run.from)
+  falls = @runs.filter(run => @has_fallen(run)).group_by(run => run.from)
   prove every cell, runs in falls {
     every run in runs { run.from == cell and @runs.has(run) }
   }
