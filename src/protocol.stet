@@ -25,11 +25,6 @@ pub type Command =
   | color(Bool)
   | quit
 
-const verbs: List<Text> = [
-  "help", "join", "resume", "twig", "chip", "do", "undo", "try", "map", "look", "core", "score",
-  "water", "watch", "color", "quit",
-]
-
 pub const help = """
   Your spring's water stains stone your color, and whoever has the most spots
   after {season.last_day} days wins. Water fills hollows and spills at the lowest rim. It leaves
@@ -59,28 +54,42 @@ pub fn parse(line: [u8]) -> Command? fails Refusal {
   text = line.utf8_lossy()
   words = text.words().list()
   verb = (try words.first()).lower_ascii()
-  match (verb[..], words[1..]) {
-    ("help", []) => :help
-    ("join", [name]) => :join(Name.of(name) else fail Refusal.bad_name)
-    ("resume", [key]) => :resume(key)
-    ("twig", [spot]) => :move(Move { tool: :twig, spot: parse_spot(spot) })
-    ("chip", [spot]) => :move(Move { tool: :chip, spot: parse_spot(spot) })
-    ("do", [_, ..]) => :do(parse_moves(split_moves(words[1..])))
-    ("undo", [spot]) => :undo(parse_spot(spot))
-    ("try", [days, ..]) => {
-      pairs = split_moves(words[2..])
+  rest = words[1..]
+  match verb[..] {
+    "help" => by_itself(:help, rest)
+    "join" => :join(Name.of(only_word(rest)) else fail Refusal.bad_name)
+    "resume" => :resume(only_word(rest))
+    "twig" => :move(Move { tool: :twig, spot: parse_spot(only_word(rest)) })
+    "chip" => :move(Move { tool: :chip, spot: parse_spot(only_word(rest)) })
+    "do" => {
+      if rest.is_empty() { fail Refusal.wrong_arguments }
+      :do(parse_moves(split_moves(rest)))
+    }
+    "undo" => :undo(parse_spot(only_word(rest)))
+    "try" => {
+      days = rest.first() else fail Refusal.wrong_arguments
+      pairs = split_moves(rest[1..])
       :forecast(parse_days(days), parse_moves(pairs))
     }
-    ("map", []) => :query(:map)
-    ("look", [spot]) => :query(:look(parse_spot(spot)))
-    ("core", [spot]) => :query(:core(parse_spot(spot)))
-    ("score", []) => :query(:score)
-    ("water", []) => :query(:water)
-    ("watch", [setting]) => :watch(parse_switch(setting))
-    ("color", [setting]) => :color(parse_switch(setting))
-    ("quit", []) => :quit
-    else => fail if verbs.has(verb) { Refusal.wrong_arguments } else { Refusal.unknown_command }
+    "map" => by_itself(:query(:map), rest)
+    "look" => :query(:look(parse_spot(only_word(rest))))
+    "core" => :query(:core(parse_spot(only_word(rest))))
+    "score" => by_itself(:query(:score), rest)
+    "water" => by_itself(:query(:water), rest)
+    "watch" => :watch(parse_switch(only_word(rest)))
+    "color" => :color(parse_switch(only_word(rest)))
+    "quit" => by_itself(:quit, rest)
+    else => fail Refusal.unknown_command
   }
+}
+
+fn by_itself(take command: Command, rest: [Str]) -> Command {
+  if rest.is_empty() { command } else { fail Refusal.wrong_arguments }
+}
+
+fn only_word(words: [Str]) -> Str {
+  [word] = words else fail Refusal.wrong_arguments
+  word
 }
 
 fn parse_spot(word: Str) -> Spot { grid.parse_spot(word) else fail Refusal.bad_spot }
