@@ -216,6 +216,11 @@ fn fresh_tint(color: Color) -> Minerals {
 // The film of moving water on level ground, in micrometres. No current is thicker.
 const calm_film = 4000
 
+// A current's thickness squared, in micrometres, is this times its litres over its fall. It's a
+// setting of the game: a spring's 100 litres run about 2.3 mm thick down the bare slope, which
+// falls 11 mm a row, and 1 mm thick over a 60 mm step.
+const film_scale = 600_000
+
 // Returns how thick a wet cell's water is, in micrometres. A current is thinner the less it carries
 // and the further it falls.
 pub fn thickness(depth: Litres, current: Current?) -> Size {
@@ -223,7 +228,7 @@ pub fn thickness(depth: Litres, current: Current?) -> Size {
   claim if current is not none { result <= calm_film } else { result >= calm_film + depth }
 
   if current is some(Current { litres, fall, .. }) {
-    return min((litres * 600_000 / fall).isqrt(), calm_film)
+    return min((litres * film_scale / fall).isqrt(), calm_film)
   }
 
   depth * 1000 + calm_film

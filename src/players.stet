@@ -3,9 +3,11 @@ import sha256
 import server/store
 import ./colors { Color }
 
+pub const max_name_size = 16
+
 // Names are shown to other players, so they hold nothing that a terminal could act on.
 pub type Name = Text
-  where 1 <= it.size <= 16 and it.bytes.all(byte => byte.is_letter() or byte.is_digit())
+  where 1 <= it.size <= max_name_size and it.bytes.all(byte => byte.is_letter() or byte.is_digit())
 
 // A player proves who they are with a random key. Only its hash is saved.
 pub type KeyHash = [u8; 32]

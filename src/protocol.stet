@@ -96,7 +96,7 @@ fn parse_spot(word: Str) -> Spot { grid.parse_spot(word) else fail Refusal.bad_s
 
 fn parse_days(word: Str) -> Size {
   if word.parse_digits(10) is some(days) and 1 <= days <= max_days { return Int(days) }
-  fail Refusal.bad_days
+  fail Refusal.bad_days(max_days)
 }
 
 // Returns each move's tool, and the word for its spot. The spots are read afterward, since wrong

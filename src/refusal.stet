@@ -1,6 +1,6 @@
 // Why a command was refused, and what the player is told.
-import ./grid { Spot }
-import ./players { Effort }
+import ./grid { Spot, spot_count }
+import ./players { Effort, max_name_size }
 
 pub type Refusal =
   | unknown_command
@@ -14,7 +14,7 @@ pub type Refusal =
   | not_playing
   | season_over
   | no_free_place
-  | bad_days
+  | bad_days(max_days: Size)
   | not_begun
   | nothing_due(Spot)
   | too_little_effort(cost: Size, effort: Effort)
@@ -26,16 +26,16 @@ pub fn Refusal.message(self) -> Text {
   match self {
     :unknown_command => "that isn't a command. Try `help`."
     :wrong_arguments => "that command takes other words. Try `help`."
-    :bad_name => "a name is 1 to 16 letters or digits."
+    :bad_name => "a name is 1 to {max_name_size} letters or digits."
     :name_taken => "someone already has that name. If it's you, use `resume KEY`."
     :no_free_spring => "every spring is taken until next season. You can still watch."
     :already_playing => "you already tend a spring."
     :wrong_key => "that key doesn't open a spring this season."
-    :bad_spot => "a spot is a column and a row, from A1 to Y20."
+    :bad_spot => "a spot is a column and a row, from {grid.name(0)} to {grid.name(spot_count - 1)}."
     :not_playing => "you have no spring. Use `join NAME` or `resume KEY`."
     :season_over => "this season is over. `score` says when the next one opens."
     :no_free_place => "too many people are watching. You can still use `map`."
-    :bad_days => "a forecast is for 1 to 60 days."
+    :bad_days(max_days) => "a forecast is for 1 to {max_days} days."
     :not_begun => "nothing flows until somebody joins."
     :nothing_due(spot) => "you have no move due at {grid.name(spot)}."
     :too_little_effort(cost, effort) => "that takes {cost} effort, and you have {effort}."

@@ -1,5 +1,6 @@
 // Words the answers to queries.
 import ./maps
+import ./players { max_name_size }
 import ./protocol { Query }
 import ./season { Season, Standing }
 import ./survey
@@ -54,7 +55,7 @@ fn score(game: Season) -> Text {
 fn standing_line(standing: Standing) -> Text {
   color = standing.color
   spots = standing.territory.with_noun("spot", "spots")
-  "  {color.letter} {color.name} {standing.name.pad_end(16)} {spots}"
+  "  {color.letter} {color.name} {standing.name.pad_end(max_name_size)} {spots}"
 }
 
 fn water_account(water: Water) -> Text {

@@ -1,6 +1,5 @@
 import ./grid { cell_count, spot_count, width }
 import ./hillside { Move }
-import ./players
 import ./water { Source }
 
 test "a tie is a shared win" {
