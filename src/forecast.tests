@@ -1,9 +1,7 @@
 import random
 import ./hillside { Move }
-import ./players { KeyHash }
 import ./reports
-
-fn key_of(seat: Int) -> KeyHash { players.hash_key("key {seat}") }
+import ./season { PlayerCount, key_of }
 
 // The moves are near the springs, where they matter and often clash.
 fn draw_moves(edit rng: random.Rng, count: Size) -> List<Move> {
@@ -62,7 +60,6 @@ fn hindsight(game: Season, days: Size, seat: Size, moves: [Move]) -> Text fails 
   text
 }
 
-type PlayerCount = Int where 1 <= it <= 6
 type Today = Int where 0 <= it < 360
 type Days = Int where 1 <= it <= 60
 

@@ -2,7 +2,9 @@ import random
 import ./grid { spot_count }
 import ./hillside { Tool }
 
-fn key_of(seat: Int) -> KeyHash { players.hash_key("key {seat}") }
+pub fn key_of(seat: Int) -> KeyHash { players.hash_key("key {seat}") }
+
+pub type PlayerCount = Int where 1 <= it <= 6
 
 fn with_players(number: Int, count: Int) -> Season {
   var game = Season(number)
@@ -66,7 +68,6 @@ test "through a whole season, the water suits the ground and is all counted" {
 }
 
 type Tactic = tower | shaft | dam | moat | scatter
-type PlayerCount = Int where 1 <= it <= 6
 
 // A day that panicked would do so at every dawn. These moves make the highest, deepest and widest
 // things that players can afford.
