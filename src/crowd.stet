@@ -82,6 +82,7 @@ pub type Headcount {
 pub fn Headcount.new(capacity: Int) -> Headcount { Headcount { capacity } }
 
 fn Headcount.enter(edit self, socket: net.ConnId, now: MonotonicTime) -> Presence {
+  // A newcomer never shares a ticket, and so a key or a place, with an open connection.
   claim not (old @visits).has(result.ticket)
 
   @last_ticket += 1
@@ -92,6 +93,7 @@ fn Headcount.enter(edit self, socket: net.ConnId, now: MonotonicTime) -> Presenc
 }
 
 fn Headcount.leave(edit self, ticket: Ticket) {
+  // A connection that has ended isn't watching, and so holds no place.
   claim @watched_date(ticket) is none
 
   _ = @visits.swap_remove(ticket)
