@@ -97,7 +97,7 @@ fn Client.run(edit self, command: Command, flush: fn() fails listener.EndReason)
 fn Client.key(self) -> KeyHash fails Refusal { Crowd.key_of(@ticket) else fail Refusal.not_playing }
 
 fn Client.join(self, name: Name) -> Text {
-  if Crowd.role(@ticket, database.state().season) is :player { fail Refusal.already_playing }
+  if Crowd.role(@ticket) is :player { fail Refusal.already_playing }
   key = codec.hex(Random.bytes(16))
   hash = players.hash_key(key)
   player = changes.join(name, hash) catch error.Error(failure) {
@@ -121,7 +121,7 @@ fn Client.resume(self, key: KeyHash) -> Text {
 // Returns today's map, and has the next one sent at dawn.
 fn Client.watch(self) -> Text fails Refusal {
   state = database.state()
-  if not Crowd.watch(@ticket, state.season) { fail Refusal.no_free_place }
+  if not Crowd.watch(@ticket, state.season.date()) { fail Refusal.no_free_place }
   reports.answer(state.season, :map, @style)
 }
 

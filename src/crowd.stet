@@ -9,7 +9,7 @@ import server/listener
 import ./gallery { Gallery }
 import ./keyring { Keyring }
 import ./players { KeyHash }
-import ./season { Date, Season }
+import ./season { Date }
 import ./state { database }
 
 // A player tends a spring this season, whether or not they watch. Everyone else is a guest. It's a
@@ -111,8 +111,11 @@ fn Headcount.is_full(self) -> Bool { @visits.size >= @capacity }
 // ## Who each connection is
 
 // This is worked out afresh each time, since a connection can outlive its key's season.
-fn Headcount.role(self, ticket: Ticket, game: Season) -> Role {
-  if @key_of(ticket) is some(key) and game.player_with(key) is not none { return :player }
+fn Headcount.role(self, ticket: Ticket) -> Role {
+  if @key_of(ticket) is some(key) and database.state().season.player_with(key) is not none {
+    return :player
+  }
+
   if @watched_date(ticket) is none { :plain_guest } else { :watching_guest }
 }
 
@@ -126,8 +129,8 @@ fn Headcount.give_key(edit self, ticket: Ticket, key: KeyHash, now: MonotonicTim
 fn Headcount.key_of(self, ticket: Ticket) -> KeyHash? { @keys.key_of(ticket) }
 
 // Has a connection watch from today. Returns false for a guest who can't have a place.
-fn Headcount.watch(edit self, ticket: Ticket, game: Season) -> Bool {
-  @gallery.watch(ticket, game.date(), needs_place: @role(ticket, game) is not :player)
+fn Headcount.watch(edit self, ticket: Ticket, today: Date) -> Bool {
+  @gallery.watch(ticket, today, needs_place: @role(ticket) is not :player)
 }
 
 fn Headcount.stop_watching(edit self, ticket: Ticket) { @gallery.stop_watching(ticket) }
@@ -174,10 +177,10 @@ fn Headcount.needs_patrol(self) -> Bool {
 }
 
 // All the overdue guests go together, since several players may be waiting.
-fn Headcount.patrol(edit self, game: Season, now: MonotonicTime) {
+fn Headcount.patrol(edit self, now: MonotonicTime) {
   is_full = @is_full()
   for ticket in @visits.keys() {
-    gives_way = is_full and @role(ticket, game).gives_way()
+    gives_way = is_full and @role(ticket).gives_way()
     edit visit = @visit(ticket)
     if gives_way and visit.parting is none {
       if visit.activity is :answering or Net.unacked_bytes(visit.socket) > 0 {
@@ -196,7 +199,7 @@ fn Headcount.patrol(edit self, game: Season, now: MonotonicTime) {
 // Returns when it's canceled.
 pub fn keep_patrolling() {
   while patrol_needed.wait_until(() => Crowd.needs_patrol()) {
-    Crowd.patrol(database.state().season, Clock.monotonic())
+    Crowd.patrol(Clock.monotonic())
     if tasks.sleep(patrol_interval) is not :woke { return }
   }
 }

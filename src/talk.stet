@@ -116,7 +116,7 @@ fn Session.flush(self, edit connection: listener.Connection) {
 
 // ## What the crowd knows of this connection
 
-fn Session.role(self) -> Role { Crowd.role(@presence.ticket, database.state().season) }
+fn Session.role(self) -> Role { Crowd.role(@presence.ticket) }
 
 fn Session.watched(self) -> Date? { Crowd.watched_date(@presence.ticket) }
 
